@@ -1,0 +1,132 @@
+// Picks the one trip, if any, that an incident contributes.
+
+// Moments are less than 40,000 years apart, so this range leaves no trip out.
+pub type Seconds = Int where 0 <= it <= 1_300_000_000_000
+
+// In thousandths of the log's unit. No two places on Earth are much over 20,000 km apart.
+pub type Distance = Int where 0 <= it <= 20_000_000
+
+pub type Hour = Int where 0 <= it <= 23
+
+pub data Departure { at: Moment, hour: Hour }  // The hour is by the local clock.
+
+// A log may say when an engine was canceled, or only that it was.
+pub type Cancellation = not_canceled | on_the_way | at(Moment)
+
+// One engine's response to one incident, as the log has it.
+pub data Run {
+  unit: Text,
+  departure: Departure?,
+  arrived: Moment?,
+  cancellation: Cancellation,
+  distance: Distance?,
+}
+
+pub data Trip { unit: Text, seconds: Seconds, hour: Hour, distance: Distance? }
+
+// Why an incident has no trip.
+pub table Gap | reason: Str {
+  canceled    | "every engine was canceled"
+  no_arrival  | "no engine arrived"
+  untimed     | "the first engine has no usable en route time"
+}
+
+pub type Outcome = trip(Trip) | gap(Gap)
+
+// A cancellation that comes after the arrival only sends the crew home.
+fn Run.is_canceled(self) -> Bool {
+  match @cancellation {
+    :not_canceled => false
+    :on_the_way => true
+    :at(canceled) => not (@arrived is some(arrived) and arrived < canceled)
+  }
+}
+
+fn Run.arrival(self) -> Moment? {
+  if @is_canceled() { none } else { @arrived }
+}
+
+// Rounding up keeps a trip that's a fraction of a second late from counting as on time.
+fn Run.trip(self) -> Trip? {
+  departure = try @departure
+  arrived = try @arrived
+  if arrived < departure.at { return none }
+  seconds = (arrived - departure.at).micros().ceil_div(1_000_000)
+  Trip { unit: @unit, seconds, hour: departure.hour, distance: @distance }
+}
+
+// Chooses between engines that arrive together, without regard to the order of their rows. The
+// slower trip wins, so that a tie never flatters a district.
+fn Trip.precedence(self) -> (Int, Int, Int, Str) { (@seconds, @distance else -1, @hour, @unit) }
+
+spec fn got_there(run: Run, moment: Moment) -> Bool {
+  run.arrived == moment
+    and run.cancellation is not :on_the_way
+    and not (run.cancellation is :at(canceled) and canceled <= moment)
+}
+
+spec fn came_first(run: Run, runs: [Run]) -> Bool {
+  run.arrived is some(moment) and got_there(run, moment) and every other in runs {
+    if other.arrived is some(earlier) and earlier < moment { not got_there(other, earlier) }
+  }
+}
+
+spec fn made(run: Run, trip: Trip) -> Bool {
+  run.departure is some(departure)
+    and run.arrived is some(arrived)
+    and 0 <= trip.seconds * 1_000_000 - (arrived - departure.at).micros() < 1_000_000
+    and trip.unit == run.unit
+    and trip.hour == departure.hour
+    and trip.distance == run.distance
+}
+
+// If the first engine can't be timed, the second doesn't stand in for it.
+pub fn first_engine(runs: [Run]) -> Outcome {
+  // A trip is that of an engine that arrived first and wasn't canceled on the way.
+  claim if result is :trip(trip) {
+    any run in runs { came_first(run, runs) and made(run, trip) }
+  }
+
+  // However long the first engine took, its incident has a trip that's at least that long.
+  claim every run in runs {
+    if came_first(run, runs)
+        and run.departure is some(departure)
+        and run.arrived is some(arrived)
+        and departure.at <= arrived {
+      result is :trip(trip) and trip.seconds * 1_000_000 >= (arrived - departure.at).micros()
+    }
+  }
+
+  if runs.all(run => run.is_canceled()) { return :gap(:canceled) }
+  earliest = earliest_arrival(runs) else return :gap(:no_arrival)
+  :trip(trip_ending_at(earliest, runs) else return :gap(:untimed))
+}
+
+fn earliest_arrival(runs: [Run]) -> Moment? {
+  claim if result is some(earliest) {
+    any run in runs { got_there(run, earliest) }
+  }
+
+  claim every run in runs {
+    if run.arrived is some(moment) and got_there(run, moment) {
+      result is some(earliest) and earliest <= moment
+    }
+  }
+
+  runs.filter_map(run => run.arrival()).min()
+}
+
+fn trip_ending_at(moment: Moment, runs: [Run]) -> Trip? {
+  claim if result is some(trip) {
+    any run in runs { got_there(run, moment) and made(run, trip) }
+  }
+
+  claim every run in runs {
+    if got_there(run, moment) and run.departure is some(departure) and departure.at <= moment {
+      result is some(trip) and trip.seconds * 1_000_000 >= (moment - departure.at).micros()
+    }
+  }
+
+  tied = runs.filter_map(run => if run.arrival() == moment { run.trip() } else { none })
+  tied.max_by(trip => trip.precedence())
+}
