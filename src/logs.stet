@@ -1,0 +1,151 @@
+// Reads dispatch logs, and gathers their rows into incidents.
+import csv
+import zone
+import ./trips { Cancellation, Departure, Distance, Outcome, Run }
+
+pub data BadLog { line: Int, message: Text }
+
+type BadRow { message: Text }
+
+data Row {
+  incident: Text,
+  district: Text,
+  unit: Text,
+  unit_type: Text,
+  en_route: Text,
+  arrived: Text,
+  canceled: Text,
+  distance: Text,
+}
+
+Row is csv.Csv
+
+type Response { district: Text, runs: List<Run> = [] }
+
+pub data Incident { id: Text, district: Text, outcome: Outcome }
+
+// All the rows read so far. An incident's rows may be anywhere in any of the files.
+pub type Dispatches {
+  engine_types: List<Text>,
+  responses: Map<Text, Response> = Map(),
+  pub readonly other_units: Map<Text, Int> = Map(),  // the rows that were passed over, by type
+  has_offsets: Bool? = none,
+}
+
+pub fn Dispatches.new(engine_types: [Text]) -> Dispatches {
+  Dispatches { engine_types: engine_types.map(name => name.trim().lower_ascii()) }
+}
+
+pub fn Dispatches.add_file(edit self, text: Str) {
+  {
+    var reader = csv.named_reader(text, ',')
+    reader.rename_columns(name => name.trim().lower_ascii())
+    for column in csv.column_names<Row>() {
+      if not reader.names.has(column) {
+        fail BadLog { line: reader.line, message: "there is no column named {column}" }
+      }
+    }
+
+    while reader.next() {
+      if reader.row.all(cell => cell.is_blank()) { continue }
+      row = reader.decode<Row>(csv.RecordOptions { trim_cells: true }) catch e {
+        panic("every column is there, and any cell is a Text: {e}")
+      }
+
+      @add_row(row) catch e { fail BadLog { line: reader.line, message: e.message } }
+    }
+  } catch csv.ParseError(e) {
+    fail BadLog { line: e.line, message: "{e.kind.message()}" }
+  }
+}
+
+fn Dispatches.add_row(edit self, row: Row) {
+  unit_type = row.unit_type.lower_ascii()
+  if not @engine_types.has(unit_type) { return @other_units.increment(unit_type) }
+  if row.incident.is_empty() { fail BadRow { message: "incident is blank" } }
+  if row.district.is_empty() { fail BadRow { message: "district is blank" } }
+
+  run = Run {
+    unit: row.unit,
+    departure: @read_time("en_route", row.en_route),
+    arrived: @read_time("arrived", row.arrived)?.at,
+    cancellation: @read_cancellation(row.canceled),
+    distance: read_distance(row.distance),
+  }
+
+  edit response =
+    @responses.get_or_insert_by(row.incident, () => Response { district: row.district })
+  if response.district != row.district {
+    fail BadRow {
+      message: "incident {row.incident} is in both {response.district} and {row.district}",
+    }
+  }
+
+  response.runs.push(run)
+}
+
+fn bad_cell(column: Str, cell: Str, expected: Str) -> BadRow {
+  BadRow { message: "{column} is \"{cell}\", but has to be {expected}" }
+}
+
+fn parse_time(cell: Str) -> zone.ParsedTime? {
+  // A bare date would be read as midnight.
+  if cell.has(':') { zone.parse_iso8601(cell) } else { none }
+}
+
+fn Dispatches.read_time(edit self, column: Str, cell: Str) -> Departure? {
+  if cell.is_empty() { return none }
+  parsed = parse_time(cell) else fail bad_cell(column, cell, "a time such as 2026-03-01 14:05:30")
+  @place(parsed)
+}
+
+// A trip from a time with an offset to one without could be wrong by hours, so a mix is refused.
+fn Dispatches.place(edit self, parsed: zone.ParsedTime) -> Departure {
+  has_offset = parsed.offset is not none
+  if @has_offsets == (not has_offset) {
+    fail BadRow { message: "some times have a UTC offset and some don't" }
+  }
+
+  @has_offsets = has_offset
+  wall = parsed.local_time()
+  Departure { at: parsed.moment() else wall.date.at(wall.time), hour: wall.time.hour }
+}
+
+fn Dispatches.read_cancellation(edit self, cell: Str) -> Cancellation {
+  match cell.lower_ascii() {
+    "" | "no" | "n" | "false" | "0" => :not_canceled
+    "yes" | "y" | "true" | "1" => :on_the_way
+    else =>
+      :at(@place(parse_time(cell) else fail bad_cell("canceled", cell, "yes, no or a time")).at)
+  }
+}
+
+fn read_distance(cell: Str) -> Distance? {
+  if cell.is_empty() { return none }
+  if cell.to_float() is some(number) and 0.0 <= number <= 20_000.0 {
+    return (number * 1000.0).round().to_int() else panic("the range was checked")
+  }
+
+  fail bad_cell("distance", cell, "a number from 0 to 20000")
+}
+
+// Lists the incidents to which an engine was sent.
+pub fn Dispatches.incidents(self) -> List<Incident> {
+  // Each incident is listed exactly once, with the outcome of all of its runs.
+  claim result.size == @responses.size
+  claim every i in 0..result.size {
+    every j in 0..i { result[i].id != result[j].id }
+  }
+
+  claim every incident in result {
+    @responses.get(incident.id) is some(response)
+      and incident.district == response.district
+      and incident.outcome == trips.first_engine(response.runs)
+  }
+
+  @responses.map((id, response) => Incident {
+    id,
+    district: response.district,
+    outcome: trips.first_engine(response.runs),
+  })
+}

@@ -1,0 +1,91 @@
+const header = "incident,district,unit,unit_type,en_route,arrived,canceled,distance\n"
+
+fn load(files: [Text]) -> Dispatches {
+  var dispatches = Dispatches.new(["engine", "Quint"])
+  for file in files { dispatches.add_file(file) }
+  dispatches
+}
+
+// The outcome of an incident with one engine, given the last four cells of its row.
+fn outcome_of(cells: Str) -> Outcome {
+  load(["{header}1,North,E1,engine,{cells}"]).incidents()[0].outcome
+}
+
+fn trip(seconds: trips.Seconds, hour: trips.Hour, distance: Distance?) -> Outcome {
+  :trip(trips.Trip { unit: "E1", seconds, hour, distance })
+}
+
+const times = "2026-03-01 23:58:00,2026-03-02 00:01:30"
+
+test "a row gives a trip, at the hour when it began" {
+  expect outcome_of("{times},,1.2345678") == trip(210, 23, 1235)
+  expect outcome_of("{times},,") == trip(210, 23, none)
+  expect outcome_of("2026-11-01T01:58-05:00,2026-11-01T01:02-06:00,,0") == trip(240, 1, 0)
+}
+
+test "a cancellation is a flag or a time" {
+  expect outcome_of("{times},{each("Yes", "y", "TRUE", "1", "2026-03-01 23:59")},2")
+    == :gap(:canceled)
+  expect outcome_of("{times},{each("No", "n", "false", "0", "2026-03-02 00:09")},2")
+    == trip(210, 23, 2000)
+}
+
+test "columns are found by name, whatever their order, case and spacing" {
+  text = "\u{feff}Distance,Note, Canceled ,en_route,arrived,unit_type,unit,district,incident\r\n"
+    + "2,\"smoke, light\",,{times}, QUINT , E1 , North ,7\r\n,,,,,,,,\r\n"
+  dispatches = load([text])
+  expect dispatches.incidents()
+    == [Incident { id: "7", district: "North", outcome: trip(210, 23, 2000) }]
+  expect dispatches.other_units.is_empty()
+}
+
+test "an incident counts once, though its rows are repeated and in several files" {
+  first = "{header}1,North,E1,engine,{times},,2\n"
+  second = "{header}1,North,E2,engine,2026-03-01 23:58,2026-03-02 00:05,,3\n"
+  expect load([second, first, first]).incidents().map(it => it.outcome) == [trip(210, 23, 2000)]
+}
+
+test "a unit that isn't an engine is passed over, though it arrives first" {
+  medic = "1,North,M1,Medic,2026-03-01 23:58,2026-03-01 23:59,,1\n"
+  dispatches = load(["{header}{medic}1,North,E1,engine,{times},,2\n2,,M2,medic,?,?,?,?\n"])
+  expect dispatches.incidents().map(it => it.outcome) == [trip(210, 23, 2000)]
+  expect dispatches.other_units == Map.of_pairs([("medic", 2)])
+}
+
+fn complaint(text: Str) -> Text {
+  _ = load([text]) catch e { return "{e.line}: {e.message}" }
+  "accepted"
+}
+
+test "a row that can't be read is refused, with its line" {
+  start = "{header}1,North,E1,engine,{times},,2\n"
+  expect complaint("{start},North,E1,engine,,,,") == "3: incident is blank"
+  expect complaint("{start}2,,E1,engine,,,,") == "3: district is blank"
+  expect complaint("{start}1,South,E2,engine,,,,") == "3: incident 1 is in both North and South"
+  expect complaint("{start}2,North,E1,engine,,,maybe,")
+    == `3: canceled is "maybe", but has to be yes, no or a time`
+  expect complaint("{start}2,North,E1,engine,2026-03-01T10:00Z,,,")
+    == "3: some times have a UTC offset and some don't"
+  expect complaint("{start}2,North").starts_with("3: ")
+
+  time = each("2026-03-01", "14:05", "2026-02-30 14:05")
+  expect complaint("{start}2,North,E1,engine,,{time},,")
+    == "3: arrived is \"{time}\", but has to be a time such as 2026-03-01 14:05:30"
+}
+
+test "a distance is a number that fits on Earth" {
+  cell = each("-0.001", "20000.1", "far", "NaN", "1e999")
+  expect complaint("{header}1,North,E1,engine,,,,{cell}")
+    == "2: distance is \"{cell}\", but has to be a number from 0 to 20000"
+}
+
+test "a log without a column is refused, even if it has no rows" {
+  expect complaint(header.replace("canceled", "status")) == "1: there is no column named canceled"
+  expect complaint("") == "1: there is no column named incident"
+}
+
+test "a damaged log is read or refused, and never crashes" (position: u16, byte: u8) {
+  var input = copy "{header}1,North,E1,engine,{times},2026-03-02 00:09,2.5\n".bytes
+  input[Int(position) % input.size] = byte
+  _ = complaint(input.utf8_lossy())
+}
