@@ -1,7 +1,7 @@
 // Reads dispatch logs, and gathers their rows into incidents.
 import csv
 import zone
-import ./trips { Cancellation, Departure, Distance, Outcome, Run }
+import ./trips { Cancellation, Departure, Distance, Outcome, Run, Trip }
 
 pub data BadLog { line: Int, message: Text }
 
@@ -148,4 +148,8 @@ pub fn Dispatches.incidents(self) -> List<Incident> {
     district: response.district,
     outcome: trips.first_engine(response.runs),
   })
+}
+
+pub fn trips_of(incidents: [Incident]) -> List<Trip> {
+  incidents.filter_map(incident => if incident.outcome is :trip(trip) { trip } else { none })
 }

@@ -29,12 +29,24 @@ pub fn of(values: [Int], percent: Percent) -> Int {
   ascending[at]
 }
 
+pub spec fn is_ascending(values: [Int]) -> Bool {
+  every j in 0..values.size {
+    every i in 0..j { values[i] <= values[j] }
+  }
+}
+
+pub fn several(values: [Int], percents: [Percent]) -> List<Int> {
+  require values.size > 0
+  claim result.size == percents.size
+  claim if is_ascending(percents) { is_ascending(result) }
+
+  ascending = values.sorted()
+  percents.map(percent => ascending[index(percent, values.size)])
+}
+
 proof fn counts_around(ascending: [Int], at: Int) {
   require 0 <= at < ascending.size
-  require every j in 0..ascending.size {
-    every i in 0..j { ascending[i] <= ascending[j] }
-  }
-
+  require is_ascending(ascending)
   claim ascending.count(other => other < ascending[at]) <= at
   claim ascending.count(other => other <= ascending[at]) > at
 
@@ -46,3 +58,4 @@ expect of([7], each(1, 50, 99)) == 7
 expect of([10, 9, 8, 7, 6, 5, 4, 3, 2, 1], 90) == 9
 expect of([10, 9, 8, 7, 6, 5, 4, 3, 2, 1], 91) == 10
 expect of([5, 5, 1, 5], 50) == 5
+expect several([4, 3, 2, 1], [25, 50, 51, 99]) == [1, 2, 3, 4]

@@ -1,0 +1,47 @@
+const usual = Standard {}
+
+fn times(on_time: Size, late: Size) -> List<Int> {
+  List.filled(on_time, 240) + List.filled(late, 241)
+}
+
+fn verdict_of(on_time: Size, late: Size) -> Verdict? { judge(times(on_time, late), usual)?.verdict }
+
+test "a district needs 50 incidents, however good or bad they are" {
+  expect verdict_of(0, 0) is none and verdict_of(49, 0) is none and verdict_of(0, 49) is none
+  expect verdict_of(50, 0) == :meets and verdict_of(0, 50) == :misses
+}
+
+test "the same share of late trips is too close to call, until there are more of them" {
+  expect verdict_of(93, 7) == :too_close and verdict_of(930, 70) == :meets
+  expect verdict_of(87, 13) == :too_close and verdict_of(870, 130) == :misses
+  expect verdict_of(900, 100) == :too_close
+}
+
+test "a good average doesn't hide a slow end" {
+  finding = judge(List.filled(160, 100) + List.filled(40, 400), usual) else panic("there are 200")
+  expect finding.times == [100, 400, 400] and finding.verdict == :misses
+}
+
+test "the target's percentile is the same in the list and in the estimate" (more: List<u16>) {
+  seconds = List.filled_by(50, i => i) + more.map(n => Int(n))
+  finding = judge(seconds, usual) else panic("there are at least 50")
+  expect finding.times[1] == finding.estimate.value
+}
+
+fn incidents_in(district: Str, seconds: [Int]) -> List<Incident> {
+  seconds.map(time => {
+    trip = Trip { unit: "E1", seconds: time, hour: 0, distance: none }
+    Incident { id: "", district, outcome: :trip(trip) }
+  })
+}
+
+test "each district is judged on its own trips, and incidents with no trip don't make up the number" {
+  canceled = Incident { id: "", district: "Hills", outcome: :gap(:canceled) }
+  incidents = incidents_in("West", times(60, 0))
+    + incidents_in("Hills", times(49, 0))
+    + [canceled]
+    + incidents_in("East", times(0, 60))
+  summary = judge_all(incidents, usual)
+    .map(it => (it.name, it.incident_count, it.trips.size, it.finding?.verdict))
+  expect summary == [("East", 60, 60, :misses), ("Hills", 50, 49, none), ("West", 60, 60, :meets)]
+}
