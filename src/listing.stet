@@ -1,11 +1,7 @@
 // Lists what became of each incident, so that a report can be checked against the logs.
 import csv
+import ./figures
 import ./logs { Incident }
-import ./trips { Distance }
-
-pub fn distance_text(distance: Distance) -> Text {
-  "{distance / 1000}.{(distance % 1000).zero_pad(3)}".without_trailing_zeros()
-}
 
 pub fn to_csv(incidents: [Incident]) -> Text {
   var writer = csv.Writer.for_people(',', line_ending: :lf)
@@ -13,7 +9,7 @@ pub fn to_csv(incidents: [Incident]) -> Text {
   for incident in incidents.sorted_by(incident => incident.id[..]) {
     cells: List<Text> = match incident.outcome {
       :trip(trip) => {
-        distance = trip.distance.map(known => distance_text(known)) else ""
+        distance = trip.distance.map(known => figures.distance(known)) else ""
         [trip.unit, "{trip.hour}", distance, "{trip.seconds}", ""]
       }
       :gap(gap) => ["", "", "", "", gap.reason]

@@ -4,18 +4,42 @@ import io
 import system
 import ./listing
 import ./logs { Dispatches }
+import ./percentiles { Percent }
+import ./report
+import ./standards { Positive, Standard }
+import ./uncertainty { Confidence, Resamples, Resampling }
 
 // Fits the slow end of fire engine travel times, and shows which districts are reached in time.
 // Each LOG is a CSV file, or - for standard input, with the columns incident, district, unit,
 // unit_type, en_route, arrived, canceled and distance.
 data Options {
   files: Files,
+  target: Positive = 240,           // the travel time to meet
+  percentile: Percent = 90,         // the percentage of calls that have to meet it
+  also: List<Percent> = [50, 95],   // another percentile to report
+  min_incidents: Positive = 50,     // the fewest incidents with a trip that get a verdict
+  confidence: Confidence = 95,      // how sure the intervals are, in percent
+  resamples: Resamples = 1000,      // how many times to resample the incidents
+  seed: Int = 1,                    // where the random numbers start
   engine: List<Text> = ["engine"],  // a unit_type that counts as an engine
+  trips: Bool,                      // list each incident's trip as CSV, in place of the report
 }
 
 type Files = List<cli.FileOrDash> where it.size > 0
 
-Options is cli.Cli { files as "LOG", engine as "--engine TYPE" }
+Options is cli.Cli {
+  files as "LOG", target as "--target SECONDS", engine as "--engine TYPE"
+}
+
+fn Options.standard(self) -> Standard {
+  Standard {
+    percent: @percentile,
+    seconds: @target,
+    other_percents: @also,
+    min_incidents: @min_incidents,
+    resampling: Resampling { resamples: @resamples, confidence: @confidence, seed: @seed },
+  }
+}
 
 data Failure { exit_code: u8, message: Text }
 
@@ -36,7 +60,14 @@ fn read_logs(options: Options) -> Dispatches {
 }
 
 fn run(options: Options) {
-  output = listing.to_csv(read_logs(options).incidents())
+  dispatches = read_logs(options)
+  incidents = dispatches.incidents()
+  output = if options.trips {
+    listing.to_csv(incidents)
+  } else {
+    report.write(incidents, dispatches.other_units, options.standard())
+  }
+
   io.with_stdout(add => add(output)) catch e {
     fail Failure { exit_code: 3, message: "the output is incomplete: {e}" }
   }

@@ -12,8 +12,34 @@ const small_log = header + """
   4,South,E3,engine,,2026-03-01 12:03:00,,0.8
   """
 
+// A row for an incident that's reached in this many seconds.
+fn row(id: Str, district: Str, seconds: Int, hour: Int = 12, distance: Str = "") -> Text {
+  left = Moment.from_seconds(hour * 3600)
+  "{id},{district},E1,engine,{left},{left + Duration.from_seconds(seconds)},,{distance}\n"
+}
+
+// Each district's trips are a second apart.
+fn town_log() -> Text {
+  var log = copy header
+  for (district, count, quickest) in [
+    ("Near", 100, 101),
+    ("Far", 100, 201),
+    ("Edge", 100, 151),
+    ("Isle", 49, 1),
+  ] {
+    for n in 0..count { log.add(row("{district}{n}", district, quickest + n)) }
+  }
+
+  log
+}
+
 fn with_tool(scene: fn()) {
-  scenarios.run(main, autostart: false, files: [("small.csv", small_log)], scene)
+  scenarios.run(
+    main,
+    autostart: false,
+    files: [("small.csv", small_log), ("town.csv", town_log())],
+    scene,
+  )
 }
 
 test "each incident is listed with its trip, or the reason why it has none" with scenarios {
@@ -26,16 +52,65 @@ test "each incident is listed with its trip, or the reason why it has none" with
 
     """
   with_tool(() => {
-    expect run_command("small.csv") == CommandResult { stdout: expected }
-    expect run_command("- small.csv", input: small_log) == CommandResult { stdout: expected }
+    expect run_command("--trips small.csv") == CommandResult { stdout: expected }
+    expect run_command("--trips - small.csv", input: small_log)
+      == CommandResult { stdout: expected }
   })
 }
 
 test "--engine says which units are engines" with scenarios {
   with_tool(() => {
-    listed = run_command("small.csv --engine Quint --engine engine").stdout
+    listed = run_command("--trips small.csv --engine Quint --engine engine").stdout
     expect listed.contains("1,North,E2,") and listed.contains("4,South,Q1,12,,120,\n")
-    expect not run_command("small.csv --engine quint").stdout.contains("North")
+    expect not run_command("--trips small.csv --engine quint").stdout.contains("North")
+  })
+}
+
+test "each district is reported with its verdict" with scenarios {
+  expected = """
+    Target: 90% of calls reached within 4:00 of travel
+
+    District  Incidents  Trips  On time  50th  90th  95th  90th, 95% interval  Verdict
+    Edge            100    100    90.0%  3:20  4:00  4:05        3:53 to 4:06  too close to call
+    Far             100    100    40.0%  4:10  4:50  4:55        4:43 to 4:56  misses
+    Isle             49     49        -     -     -     -                   -  no verdict: under 50 trips
+    Near            100    100   100.0%  2:30  3:10  3:15        3:03 to 3:16  meets
+
+    """
+  with_tool(() => expect run_command("town.csv").stdout.starts_with(expected))
+}
+
+// Returns the words of the first line that begins with `start`, with single spaces between them.
+fn line_of(output: Str, start: Str) -> Text {
+  line = output.lines().first_where(it => it.starts_with(start)) else return "no such line"
+  line.words().list().join(" ")
+}
+
+test "the options set the standard" with scenarios {
+  with_tool(() => {
+    options = "--target 300 --percentile 80 --also 25 --min-incidents 40 --confidence 90"
+    output = run_command("town.csv {options} --resamples 200 --seed 5").stdout
+    expect line_of(output, "Target") == "Target: 80% of calls reached within 5:00 of travel"
+    expect line_of(output, "District").ends_with("time 25th 80th 80th, 90% interval Verdict")
+    expect line_of(output, "Far").ends_with("meets") and line_of(output, "Isle").ends_with("meets")
+    expect line_of(output, "Intervals") == "Intervals use 200 resamples, with seed 5."
+
+    bad = each("--target 0", "--percentile 100", "--also 0", "--confidence 100", "--resamples 9")
+    expect run_command("town.csv {bad}").exit_code == 2
+  })
+}
+
+test "the report accounts for what it left out" with scenarios {
+  expected = """
+    4 incidents with an engine sent gave 2 trips.
+      1 gave none, as every engine was canceled.
+      1 gave none, as the first engine has no usable en route time.
+    Rows for other types of unit were passed over: "quint" (1).
+
+    """
+  with_tool(() => {
+    expect run_command("small.csv").stdout.contains(expected)
+    expect run_command("-", input: header).stdout.contains("0 incidents with an engine sent")
   })
 }
 

@@ -22,7 +22,7 @@ cat > log.csv <<END
 incident,district,unit,unit_type,en_route,arrived,canceled,distance
 1,North,E1,engine,2026-03-01 08:00:00,2026-03-01 08:03:00,,1.5
 END
-expect_exit 0 "$PROGRAM" log.csv
+expect_exit 0 "$PROGRAM" --trips log.csv
 expect_text out '1,North,E1,8,1.5,180,'
 
 expect_exit 2 "$PROGRAM" missing
