@@ -1,7 +1,9 @@
 // Picks the one trip, if any, that an incident contributes.
 
-// Moments are less than 40,000 years apart, so this range leaves no trip out.
-pub type Seconds = Int where 0 <= it <= 1_300_000_000_000
+// Moments are less than 40,000 years apart, so this leaves no trip out.
+pub const longest_seconds = 1_300_000_000_000
+
+pub type Seconds = Int where 0 <= it <= longest_seconds
 
 // In thousandths of the log's unit. No two places on Earth are much over 20,000 km apart.
 pub type Distance = Int where 0 <= it <= 20_000_000
