@@ -96,3 +96,45 @@ test "no line has less loss than the fit" (
   expect loss_of(fit(periods, percent, guess), periods, percent)
     == model_least_loss(periods, percent)
 }
+
+test "lines that would cross are held apart, and the main one doesn't move" {
+  // The spread narrows with distance, so the two lines would meet at 3 units.
+  periods = [points([(1000, 100), (1000, 200), (2000, 175), (2000, 225)])]
+  expect fit(periods, 10) == Line { slope: 750, intercepts: [250_000] }
+  expect fit(periods, 90) == Line { slope: 250, intercepts: [1_750_000] }
+  expect fit_all(periods, [10, 90], 1, [0, 0])
+    == [Line { slope: 250, intercepts: [750_000] }, fit(periods, 90)]
+  expect fit_all(periods, [10, 90], 0, [0, 0])
+    == [fit(periods, 10), Line { slope: 750, intercepts: [1_250_000] }]
+}
+
+test "lines that wouldn't cross are each the best there is" {
+  periods = [
+    points([100, 150, 200].flat_map(seconds => [(1000, seconds), (2000, 2 * seconds - 50)])),
+  ]
+  percents: List<Percent> = [10, 50, 90]
+  expect fit_all(periods, percents, each(0..3), [0, 0, 0])
+    == percents.map(percent => fit(periods, percent))
+}
+
+test "no nearby line on the same side beats one that's held" (
+  seed: u32,
+  low: Percent,
+  high: Percent,
+) {
+  periods = random_periods(seed, 30)
+  main = fit(periods, low)
+  held = fit(periods, high, limit: :at_least(main))
+  least = loss_of(held, periods, high)
+  for slope in max(held.slope - 3, main.slope)..=held.slope + 3 {
+    var loss = 0
+    for i, period in periods {
+      lowest = Int(main.intercepts[i])
+      tried = period.map(it => max(it.seconds * 10_000 - slope * it.distance, lowest))
+      loss += tried.map(intercept => model_loss(period, high, slope, intercept)).min()
+        else panic("empty")
+    }
+
+    expect least <= loss
+  }
+}
