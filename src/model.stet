@@ -1,0 +1,115 @@
+// Fits the whole department's trips, and says how uncertain the lines are.
+import ./clock { Day }
+import ./regression { Line, Period, Point, never_cross, ticks_per_second }
+import ./standards { Standard }
+import ./trips { Distance, Trip }
+import ./uncertainty { Estimate, Resampling }
+
+// In each of these lists there's an item for each of the standard's percentiles.
+pub data Model {
+  slopes: List<Estimate>,    // in tenths of a second for each unit of distance
+  periods: List<PeriodFit>,  // only those that have enough trips
+  farthest: Distance,
+}
+
+pub data PeriodFit {
+  period: Size,
+  trip_count: Size,
+  intercepts: List<Estimate>,  // in seconds
+  reach: Estimate,  // how far the target's line stays within the target, up to `farthest`
+}
+
+pub table NoModel | reason: Str {
+  too_few_trips   | "no period of the day has enough trips with a distance"
+  one_distance    | "the distances don't vary"
+}
+
+pub fn fit(all_trips: [Trip], day: Day, standard: Standard) -> Model {
+  by_period = points_by_period(all_trips, day)
+  fewest = standard.fewest_incidents()
+  fitted = List.filled_by(by_period.size, i => i).filter(i => by_period[i].size >= fewest)
+  periods: List<Period> = fitted.map(i => by_period[i])
+  if periods.is_empty() { fail NoModel.too_few_trips }
+  if periods.all(points => points.all(point => point.distance == points[0].distance)) {
+    fail NoModel.one_distance
+  }
+
+  fits = fit_with_resamples(periods, standard)
+  farthest = periods.flat_map(points => points.map(point => point.distance)).max()
+    else panic("a period has trips")
+  Model {
+    slopes: fits.slopes(),
+    periods: List.filled_by(periods.size, i => PeriodFit {
+      period: fitted[i],
+      trip_count: periods[i].size,
+      intercepts: fits.intercepts(i),
+      reach: fits.estimate(fits.main, line => reach(line, i, standard.seconds, farthest)),
+    }),
+    farthest,
+  }
+}
+
+// The points are sorted, so that the order of the logs can't change what a resample draws.
+fn points_by_period(all_trips: [Trip], day: Day) -> List<List<Point>> {
+  var by_period = List.filled(day.period_count(), List<Point>())
+  for trip in all_trips {
+    if trip.distance is some(distance) {
+      by_period[day.period_at(trip.hour)].push(Point { distance, seconds: trip.seconds })
+    }
+  }
+
+  for edit points in by_period { points.sort_by(point => (point.distance, point.seconds)) }
+  by_period
+}
+
+// The lines for the trips as they are, and for each resample. `main` is the target's percentile.
+type Fits { lines: List<Line>, main: Size, resampled: List<List<Line>>, resampling: Resampling }
+  claim never_cross(@lines)
+
+// A point is a whole incident. They're drawn within each period, so that none is left empty.
+fn fit_with_resamples(periods: [Period], standard: Standard) -> Fits {
+  percents = standard.percents()
+  main = percents.find(standard.percent) else panic("the target's percentile is reported")
+  lines = regression.fit_all(periods, percents, main, List.filled(percents.size, 0))
+  slopes = lines.map(line => line.slope)
+  resampled = standard.resampling.repeat((edit rng) => {
+    drawn: List<Period> = periods.map(points => uncertainty.resample(points, edit rng))
+    regression.fit_all(drawn, percents, main, slopes)
+  })
+
+  Fits { lines, main, resampled, resampling: standard.resampling }
+}
+
+fn Fits.estimate(self, which: Size, measure: pure fn(Line) -> Int) -> Estimate {
+  @resampling.estimate(measure(@lines[which]), @resampled.map(lines => measure(lines[which])))
+}
+
+spec fn values_ascend(estimates: [Estimate]) -> Bool {
+  every j in 0..estimates.size {
+    every i in 0..j { estimates[i].value <= estimates[j].value }
+  }
+}
+
+fn Fits.slopes(self) -> List<Estimate> {
+  claim values_ascend(result)
+
+  List.filled_by(@lines.size, i => @estimate(i, line => line.slope))
+}
+
+fn Fits.intercepts(self, period: Size) -> List<Estimate> {
+  claim values_ascend(result)
+
+  List.filled_by(@lines.size, i => @estimate(i, line => whole_seconds(line.intercepts[period])))
+}
+
+// Rounds up, as the trips' own times do.
+fn whole_seconds(ticks: i128) -> Int {
+  Int((ticks + ticks_per_second - 1).floor_div(ticks_per_second))
+}
+
+// The line isn't followed past the farthest trip, since nothing is known out there.
+fn reach(line: Line, period: Size, target: Int, farthest: Distance) -> Distance {
+  spare = i128(target) * ticks_per_second - line.intercepts[period]
+  if spare < 0 { return 0 }
+  if spare >= i128(line.slope) * farthest { farthest } else { Int(spare / line.slope) }
+}

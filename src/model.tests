@@ -1,0 +1,89 @@
+import random
+
+const quick = Standard { resampling: Resampling { resamples: 100 } }
+
+fn trip(hour: Int, distance: Distance?, seconds: Int) -> Trip {
+  Trip { unit: "E1", seconds, hour, distance }
+}
+
+// Trips that take exactly `start` seconds, and then 50 for each unit, out to 6 units.
+fn steady(hour: Int, start: Int, count: Size = 61) -> List<Trip> {
+  List.filled_by(count, i => trip(hour, 100 * i, start + 5 * i))
+}
+
+fn exactly(value: Int) -> Estimate { Estimate { value, low: value, high: value } }
+
+test "each period has its own intercept and reach" {
+  model = fit(steady(7, 40) + steady(23, 90), Day.usual(), quick)
+  expect model.slopes == List.filled(3, exactly(500)) and model.farthest == 6000
+  expect model.periods == [
+    PeriodFit {
+      period: 0,
+      trip_count: 61,
+      intercepts: List.filled(3, exactly(40)),
+      reach: exactly(4000),
+    },
+    PeriodFit {
+      period: 3,
+      trip_count: 61,
+      intercepts: List.filled(3, exactly(90)),
+      reach: exactly(3000),
+    },
+  ]
+}
+
+test "reach runs from nothing to the farthest trip" {
+  rising = Line { slope: 500, intercepts: [400_000] }
+  expect [39, 40, 41, 9999].map(target => reach(rising, 0, target, 6000)) == [0, 0, 20, 6000]
+  expect reach(Line { ..rising, slope: each(0, -5) }, 0, 40, 6000) == 6000
+}
+
+test "a period with too few trips is left out, and trips with no distance don't make up the number" {
+  thin = steady(12, 500, 49) + [trip(12, none, 100)]
+  expect fit(steady(7, 40) + thin, Day.usual(), quick) == fit(steady(7, 40), Day.usual(), quick)
+  expect fit(thin, Day.usual(), quick) fails :too_few_trips
+}
+
+test "there's no line if only the time of day tells distances apart" {
+  same = List.filled_by(50, i => trip(7, 1000, i)) + List.filled_by(50, i => trip(12, 2000, i))
+  expect fit(same, Day.usual(), quick) fails :one_distance
+}
+
+// The 90th percentile is 130 seconds, and then 60 for each unit.
+fn noisy(seed: Int, count: Size) -> List<Trip> {
+  var rng = random.new(seed)
+  List.filled_by(count, _ => {
+    tenths = rng.below(50)
+    trip(7, 100 * tenths, 40 + 6 * tenths + rng.below(101))
+  })
+}
+
+test "the 95% intervals hold the true line about that often" {
+  set_time_limit(120s)
+  standard = Standard { ..quick, other_percents: [] }
+  var slope_hits = 0, intercept_hits = 0, total_width = 0
+  for seed in 0..60 {
+    model = fit(noisy(seed, 200), Day.usual(), standard)
+    (slope, intercept) = (model.slopes[0], model.periods[0].intercepts[0])
+    slope_hits += Int(slope.low <= 600 <= slope.high)
+    intercept_hits += Int(intercept.low <= 130 <= intercept.high)
+    total_width += slope.high - slope.low
+  }
+
+  expect slope_hits >= 53 and intercept_hits >= 53  // 57 are expected, give or take 2.
+  expect 50 <= total_width / 60 <= 75               // For many trips, theory says 58.
+}
+
+test "the ends of the intervals don't cross either" {
+  model =
+    fit(noisy(each(0..5), 60), Day.usual(), Standard { ..quick, other_percents: [88, 89, 91] })
+  for estimates in [model.slopes, model.periods[0].intercepts] {
+    expect estimates.map(it => it.low).is_sorted() and estimates.map(it => it.high).is_sorted()
+  }
+}
+
+test "a very slow trip counts, and pulls on the line no more than any slow one" {
+  with_slow = fit(noisy(1, 200) + [trip(7, 2000, 3600)], Day.usual(), quick)
+  expect with_slow.periods[0].trip_count == 201
+  expect with_slow == fit(noisy(1, 200) + [trip(7, 2000, 86_400_000)], Day.usual(), quick)
+}
