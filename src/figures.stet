@@ -6,6 +6,11 @@ pub fn minutes(seconds: Int) -> Text {
   "{sign}{seconds.abs() / 60}:{(seconds.abs() % 60).zero_pad(2)}"
 }
 
+pub fn tenths(count: Int) -> Text {
+  sign = if count < 0 { "-" } else { "" }
+  "{sign}{count.abs() / 10}.{count.abs() % 10}"
+}
+
 pub fn distance(thousandths: Distance) -> Text {
   "{thousandths / 1000}.{(thousandths % 1000).zero_pad(3)}".without_trailing_zeros()
 }
@@ -14,8 +19,7 @@ pub fn distance(thousandths: Distance) -> Text {
 pub fn share(part: Size, whole: Size) -> Text {
   require whole > 0
 
-  tenths = part * 1000 / whole
-  "{tenths / 10}.{tenths % 10}%"
+  "{tenths(part * 1000 / whole)}%"
 }
 
 pub fn ordinal(number: Int) -> Text {
@@ -30,6 +34,7 @@ pub fn ordinal(number: Int) -> Text {
 }
 
 expect [0, 65, -5, 7200].map(n => minutes(n)) == ["0:00", "1:05", "-0:05", "120:00"]
+expect [0, 612, -5].map(n => tenths(n)) == ["0.0", "61.2", "-0.5"]
 expect [0, 50, 10_000].map(n => distance(n)) == ["0", "0.05", "10"]
 expect share(8999, 10_000) == "89.9%"
 expect [1, 12, 22, 90, 93].map(n => ordinal(n)) == ["1st", "12th", "22nd", "90th", "93rd"]

@@ -2,6 +2,7 @@
 import cli
 import io
 import system
+import ./clock { Day }
 import ./listing
 import ./logs { Dispatches }
 import ./percentiles { Percent }
@@ -21,6 +22,8 @@ data Options {
   confidence: Confidence = 95,      // how sure the intervals are, in percent
   resamples: Resamples = 1000,      // how many times to resample the incidents
   seed: Int = 1,                    // where the random numbers start
+  periods: Day = Day.usual(),       // the hours at which the periods of the day begin
+  miles: Bool,                      // the distances are in miles, and not kilometers
   engine: List<Text> = ["engine"],  // a unit_type that counts as an engine
   trips: Bool,                      // list each incident's trip as CSV, in place of the report
 }
@@ -28,7 +31,10 @@ data Options {
 type Files = List<cli.FileOrDash> where it.size > 0
 
 Options is cli.Cli {
-  files as "LOG", target as "--target SECONDS", engine as "--engine TYPE"
+  files as "LOG",
+  target as "--target SECONDS",
+  periods as "--periods HOURS",
+  engine as "--engine TYPE"
 }
 
 fn Options.standard(self) -> Standard {
@@ -39,6 +45,11 @@ fn Options.standard(self) -> Standard {
     min_incidents: @min_incidents,
     resampling: Resampling { resamples: @resamples, confidence: @confidence, seed: @seed },
   }
+}
+
+fn Options.report_settings(self) -> report.Settings {
+  distance_unit = if @miles { "mi" } else { "km" }
+  report.Settings { standard: @standard(), day: @periods, distance_unit }
 }
 
 data Failure { exit_code: u8, message: Text }
@@ -65,7 +76,7 @@ fn run(options: Options) {
   output = if options.trips {
     listing.to_csv(incidents)
   } else {
-    report.write(incidents, dispatches.other_units, options.standard())
+    report.write(incidents, dispatches.other_units, options.report_settings())
   }
 
   io.with_stdout(add => add(output)) catch e {

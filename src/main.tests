@@ -100,6 +100,64 @@ test "the options set the standard" with scenarios {
   })
 }
 
+// At each distance out to 5 km, a third of the trips take 40, 50 and 60 seconds for each km. They
+// start with 20 seconds in the morning, and with 90 at night.
+fn fanned_rows() -> List<Text> {
+  var rows = List<Text>()
+  for (hour, base) in [(7, 20), (23, 90)] {
+    for n in 0..300 {
+      (km, pace) = (1 + n % 5, 40 + 10 * (n % 3))
+      district = if km <= 2 { "Inner" } else { "Outer" }
+      rows.push(row("{hour}-{n}", district, base + km * pace, hour, "{km}"))
+    }
+  }
+
+  rows
+}
+
+fn fanned_report(options: Str) -> Text {
+  run_command("- --resamples 100 {options}", input: header + fanned_rows().join("")).stdout
+}
+
+test "the lines are reported, with how far they reach" with scenarios {
+  expected = """
+    Fitted lines, with 95% intervals: travel time = base + seconds per km x distance
+
+                       Trips                 50th                 90th                 95th
+    Seconds per km       600  50.0 (50.0 to 50.0)  60.0 (60.0 to 60.0)  60.0 (60.0 to 60.0)
+    Base, 06:00-10:00    300  0:20 (0:20 to 0:20)  0:20 (0:20 to 0:20)  0:20 (0:20 to 0:20)
+    Base, 20:00-06:00    300  1:30 (1:30 to 1:30)  1:30 (1:30 to 1:30)  1:30 (1:30 to 1:30)
+    10:00-16:00 has too few trips with a distance for a line.
+    16:00-20:00 has too few trips with a distance for a line.
+
+    Reach: how many km an engine covers within 4:00, on 90% of calls
+
+    06:00-10:00  3.66 (3.66 to 3.66)
+    20:00-06:00  2.50 (2.50 to 2.50)
+
+    """
+  with_tool(() => expect fanned_report("").contains(expected))
+}
+
+test "the periods and the unit can be chosen" with scenarios {
+  with_tool(() => {
+    output = fanned_report("--periods 0,12 --miles --target 330")
+    expect line_of(output, "Seconds").starts_with("Seconds per mi 600 50.0")
+    expect line_of(output, "00:00-12:00") == "00:00-12:00 5.00+ (5.00+ to 5.00+)"
+    expect line_of(output, "12:00-24:00") == "12:00-24:00 4.00 (4.00 to 4.00)"
+    expect run_command("town.csv --periods 24").exit_code == 2
+  })
+}
+
+test "districts are judged even if no line can be fitted" with scenarios {
+  with_tool(() => {
+    output = run_command("town.csv").stdout
+    expect line_of(output, "No lines")
+      == "No lines were fitted, as no period of the day has enough trips with a distance."
+    expect line_of(output, "Trips with no distance").ends_with(": 349.")
+  })
+}
+
 test "the report accounts for what it left out" with scenarios {
   expected = """
     4 incidents with an engine sent gave 2 trips.

@@ -1,16 +1,28 @@
 // Writes the report for people to read.
 import printf
 import unicode
+import ./clock { Day }
 import ./districts { District }
 import ./figures { minutes, ordinal, share }
 import ./logs { Incident }
+import ./model { Model }
 import ./standards { Standard }
-import ./trips { Gap }
+import ./trips { Distance, Gap }
+import ./uncertainty { Estimate }
 
-pub fn write(incidents: [Incident], other_units: Map<Text, Int>, standard: Standard) -> Text {
+pub data Settings { standard: Standard, day: Day, distance_unit: Text }
+
+pub fn write(incidents: [Incident], other_units: Map<Text, Int>, settings: Settings) -> Text {
+  standard = settings.standard
   judged = districts.judge_all(incidents, standard)
-  sections = [verdicts(judged, standard), accounting(incidents, other_units, standard)]
-  sections.join("\n")
+  regression = {
+    fitted = model.fit(logs.trips_of(incidents), settings.day, standard)
+    [lines(fitted, settings), reaches(fitted, settings)].join("\n")
+  } catch e {
+    "No lines were fitted, as {e.reason}.\n"
+  }
+
+  [verdicts(judged, standard), regression, accounting(incidents, other_units, standard)].join("\n")
 }
 
 // Lays out a table whose first column, and any in `words`, hold words. The others hold numbers.
@@ -50,16 +62,67 @@ fn verdict_row(district: District, standard: Standard) -> List<Text> {
   row
 }
 
+fn with_interval(estimate: Estimate, show: fn(Int) -> Text) -> Text {
+  "{show(estimate.value)} ({show(estimate.low)} to {show(estimate.high)})"
+}
+
+fn lines(fitted: Model, settings: Settings) -> Text {
+  (standard, unit) = (settings.standard, settings.distance_unit)
+  trip_count = fitted.periods.sum(fit => fit.trip_count)
+  var rows: List<List<Text>> = [["", "Trips"], ["Seconds per {unit}", trip_count.with_commas()]]
+  for percent in standard.percents() { rows[0].push(ordinal(percent)) }
+  for slope in fitted.slopes { rows[1].push(with_interval(slope, n => figures.tenths(n))) }
+  for fit in fitted.periods {
+    var row: List<Text> = [
+      "Base, {settings.day.period_name(fit.period)}",
+      fit.trip_count.with_commas(),
+    ]
+    for intercept in fit.intercepts { row.push(with_interval(intercept, n => minutes(n))) }
+    rows.push(row)
+  }
+
+  var text = "Fitted lines, with {standard.resampling.confidence}% intervals: "
+    + "travel time = base + seconds per {unit} x distance\n\n{layout(rows)}"
+  for period in 0..settings.day.period_count() {
+    if fitted.periods.any(fit => fit.period == period) { continue }
+    text.add("{settings.day.period_name(period)} has too few trips with a distance for a line.\n")
+  }
+
+  text
+}
+
+fn reaches(fitted: Model, settings: Settings) -> Text {
+  rows: List<List<Text>> = fitted.periods.map(fit => [
+    settings.day.period_name(fit.period),
+    with_interval(fit.reach, reach => reach_text(reach, fitted.farthest)),
+  ])
+
+  standard = settings.standard
+  "Reach: how many {settings.distance_unit} an engine covers within {minutes(standard.seconds)}, "
+    + "on {standard.percent}% of calls\n\n{layout(rows, words: [1])}"
+}
+
+// This rounds down to hundredths. A plus says that the logs have no trip that went farther.
+fn reach_text(reach: Distance, farthest: Distance) -> Text {
+  "{reach / 1000}.{(reach % 1000 / 10).zero_pad(2)}{if reach == farthest { "+" } else { "" }}"
+}
+
 // Says what was left out, so that nothing goes missing unnoticed.
 fn accounting(incidents: [Incident], other_units: Map<Text, Int>, standard: Standard) -> Text {
-  trip_count = incidents.count(incident => incident.outcome is :trip(_))
+  all_trips = logs.trips_of(incidents)
   var text = "{incidents.size.with_noun("incident", "incidents")} with an engine sent gave "
-    + "{trip_count.with_noun("trip", "trips")}.\n"
+    + "{all_trips.size.with_noun("trip", "trips")}.\n"
   for gap in Gap.all {
     count = incidents.count(incident => incident.outcome == :gap(gap))
     if count > 0 {
       text.add("  {count.with_commas()} gave none, as {gap.reason}.\n")
     }
+  }
+
+  unmeasured = all_trips.count(trip => trip.distance is none)
+  if unmeasured > 0 {
+    text.add("Trips with no distance count for their district, but not for the lines: ")
+    text.add("{unmeasured.with_commas()}.\n")
   }
 
   if not other_units.is_empty() {
