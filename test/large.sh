@@ -1,0 +1,22 @@
+#!/bin/sh
+# Runs a large city's year through the built program. The log is made up, so the truth is known.
+set -eu
+
+sh "$(dirname "$0")/../examples/make_log.sh" 100000 > all.csv
+grep -v 'Old Town' all.csv > log.csv
+"$PROGRAM" log.csv > report
+
+expect_line() {
+  grep -qE -- "$1" report || { echo "no line matches '$1' in:"; cat report; exit 1; }
+}
+
+expect_line '^Downtown .* meets$'
+expect_line '^Hillcrest .* misses$'
+
+# The true 50th, 90th and 95th percentiles take 60, 72 and 73.5 seconds for each km.
+expect_line '^Seconds per km .* (59|60)\.. \(.* (71|72)\.. \(.* 73\.. \('
+
+# Every incident in which an engine arrived gives exactly one trip.
+reached=$(awk -F, '$4 == "engine" && $6 != "" { print $1 }' log.csv | sort -u | wc -l)
+listed=$("$PROGRAM" --trips log.csv | awk -F, 'NR > 1 && $6 != ""' | wc -l)
+[ "$reached" -eq "$listed" ] || { echo "$reached incidents were reached, but $listed listed"; exit 1; }
