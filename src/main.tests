@@ -121,7 +121,7 @@ fn fanned_report(options: Str) -> Text {
 
 test "the lines are reported, with how far they reach" with scenarios {
   expected = """
-    Fitted lines, with 95% intervals: travel time = base + seconds per km x distance
+    Fitted lines, with 95% intervals: time = base + seconds per km x distance, up to 5 km
 
                        Trips                 50th                 90th                 95th
     Seconds per km       600  50.0 (50.0 to 50.0)  60.0 (60.0 to 60.0)  60.0 (60.0 to 60.0)

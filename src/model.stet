@@ -9,7 +9,7 @@ import ./uncertainty { Estimate, Resampling }
 pub data Model {
   slopes: List<Estimate>,    // in tenths of a second for each unit of distance
   periods: List<PeriodFit>,  // only those that have enough trips
-  farthest: Distance,
+  farthest: Distance,        // the longest trip, past which the lines say nothing
 }
 
 pub data PeriodFit {
@@ -34,9 +34,9 @@ pub fn fit(all_trips: [Trip], day: Day, standard: Standard) -> Model {
     fail NoModel.one_distance
   }
 
-  fits = fit_with_resamples(periods, standard)
   farthest = periods.flat_map(points => points.map(point => point.distance)).max()
     else panic("a period has trips")
+  fits = fit_with_resamples(periods, farthest, standard)
   Model {
     slopes: fits.slopes(),
     periods: List.filled_by(periods.size, i => PeriodFit {
@@ -63,53 +63,50 @@ fn points_by_period(all_trips: [Trip], day: Day) -> List<List<Point>> {
 }
 
 // The lines for the trips as they are, and for each resample. `main` is the target's percentile.
-type Fits { lines: List<Line>, main: Size, resampled: List<List<Line>>, resampling: Resampling }
-  claim never_cross(@lines)
+type Fits {
+  lines: List<Line>,
+  farthest: Distance,
+  main: Size,
+  resampled: List<List<Line>>,
+  resampling: Resampling,
+}
+  claim never_cross(@lines, @farthest)
 
 // A point is a whole incident. They're drawn within each period, so that none is left empty.
-fn fit_with_resamples(periods: [Period], standard: Standard) -> Fits {
+fn fit_with_resamples(periods: [Period], farthest: Distance, standard: Standard) -> Fits {
   percents = standard.percents()
   main = percents.find(standard.percent) else panic("the target's percentile is reported")
-  lines = regression.fit_all(periods, percents, main, List.filled(percents.size, 0))
+  lines = regression.fit_all(periods, percents, main, farthest, List.filled(percents.size, 0))
   slopes = lines.map(line => line.slope)
   resampled = standard.resampling.repeat((edit rng) => {
     drawn: List<Period> = periods.map(points => uncertainty.resample(points, edit rng))
-    regression.fit_all(drawn, percents, main, slopes)
+    regression.fit_all(drawn, percents, main, farthest, slopes)
   })
 
-  Fits { lines, main, resampled, resampling: standard.resampling }
+  Fits { lines, farthest, main, resampled, resampling: standard.resampling }
 }
 
 fn Fits.estimate(self, which: Size, measure: pure fn(Line) -> Int) -> Estimate {
   @resampling.estimate(measure(@lines[which]), @resampled.map(lines => measure(lines[which])))
 }
 
-spec fn values_ascend(estimates: [Estimate]) -> Bool {
-  every j in 0..estimates.size {
-    every i in 0..j { estimates[i].value <= estimates[j].value }
-  }
-}
-
 fn Fits.slopes(self) -> List<Estimate> {
-  claim values_ascend(result)
+  claim result.size == @lines.size
+    and every i in 0..result.size { result[i].value == @lines[i].slope }
 
   List.filled_by(@lines.size, i => @estimate(i, line => line.slope))
 }
 
 fn Fits.intercepts(self, period: Size) -> List<Estimate> {
-  claim values_ascend(result)
+  claim result.size == @lines.size
+    and every i in 0..result.size { result[i].value == @lines[i].intercepts[period] }
 
-  List.filled_by(@lines.size, i => @estimate(i, line => whole_seconds(line.intercepts[period])))
-}
-
-// Rounds up, as the trips' own times do.
-fn whole_seconds(ticks: i128) -> Int {
-  Int((ticks + ticks_per_second - 1).floor_div(ticks_per_second))
+  List.filled_by(@lines.size, i => @estimate(i, line => line.intercepts[period]))
 }
 
 // The line isn't followed past the farthest trip, since nothing is known out there.
 fn reach(line: Line, period: Size, target: Int, farthest: Distance) -> Distance {
-  spare = i128(target) * ticks_per_second - line.intercepts[period]
+  spare = i128(target) * ticks_per_second - line.ticks_at(period, 0)
   if spare < 0 { return 0 }
   if spare >= i128(line.slope) * farthest { farthest } else { Int(spare / line.slope) }
 }

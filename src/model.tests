@@ -33,7 +33,7 @@ test "each period has its own intercept and reach" {
 }
 
 test "reach runs from nothing to the farthest trip" {
-  rising = Line { slope: 500, intercepts: [400_000] }
+  rising = Line { slope: 500, intercepts: [40] }
   expect [39, 40, 41, 9999].map(target => reach(rising, 0, target, 6000)) == [0, 0, 20, 6000]
   expect reach(Line { ..rising, slope: each(0, -5) }, 0, 40, 6000) == 6000
 }
@@ -74,12 +74,11 @@ test "the 95% intervals hold the true line about that often" {
   expect 50 <= total_width / 60 <= 75               // For many trips, theory says 58.
 }
 
-test "the ends of the intervals don't cross either" {
+test "the ends of the intercepts' intervals don't cross either" {
   model =
     fit(noisy(each(0..5), 60), Day.usual(), Standard { ..quick, other_percents: [88, 89, 91] })
-  for estimates in [model.slopes, model.periods[0].intercepts] {
-    expect estimates.map(it => it.low).is_sorted() and estimates.map(it => it.high).is_sorted()
-  }
+  bases = model.periods[0].intercepts
+  expect bases.map(it => it.low).is_sorted() and bases.map(it => it.high).is_sorted()
 }
 
 test "a very slow trip counts, and pulls on the line no more than any slow one" {

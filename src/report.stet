@@ -82,7 +82,8 @@ fn lines(fitted: Model, settings: Settings) -> Text {
   }
 
   var text = "Fitted lines, with {standard.resampling.confidence}% intervals: "
-    + "travel time = base + seconds per {unit} x distance\n\n{layout(rows)}"
+    + "time = base + seconds per {unit} x distance, "
+    + "up to {figures.distance(fitted.farthest)} {unit}\n\n{layout(rows)}"
   for period in 0..settings.day.period_count() {
     if fitted.periods.any(fit => fit.period == period) { continue }
     text.add("{settings.day.period_name(period)} has too few trips with a distance for a line.\n")
