@@ -130,10 +130,15 @@ test "the lines are reported, with how far they reach" with scenarios {
     10:00-16:00 has too few trips with a distance for a line.
     16:00-20:00 has too few trips with a distance for a line.
 
-    Reach: how many km an engine covers within 4:00, on 90% of calls
+    Reach: how far an engine gets within 4:00, by each district's own 90th percentile line
 
-    06:00-10:00  3.66 (3.66 to 3.66)
-    20:00-06:00  2.50 (2.50 to 2.50)
+    District       Seconds per km  Period       Trips                 Base               Reach, km
+    (all)     60.0 (60.0 to 60.0)  06:00-10:00    300  0:20 (0:20 to 0:20)     3.66 (3.66 to 3.66)
+                                   20:00-06:00    300  1:30 (1:30 to 1:30)     2.50 (2.50 to 2.50)
+    Inner     60.0 (60.0 to 60.0)  06:00-10:00    120  0:20 (0:20 to 0:20)  2.00+ (2.00+ to 2.00+)
+                                   20:00-06:00    120  1:30 (1:30 to 1:30)  2.00+ (2.00+ to 2.00+)
+    Outer     60.0 (60.0 to 60.0)  06:00-10:00    180  0:20 (0:20 to 0:20)     3.66 (3.66 to 3.66)
+                                   20:00-06:00    180  1:30 (1:30 to 1:30)     2.50 (2.50 to 2.50)
 
     """
   with_tool(() => expect fanned_report("").contains(expected))
@@ -143,9 +148,24 @@ test "the periods and the unit can be chosen" with scenarios {
   with_tool(() => {
     output = fanned_report("--periods 0,12 --miles --target 330")
     expect line_of(output, "Seconds").starts_with("Seconds per mi 600 50.0")
-    expect line_of(output, "00:00-12:00") == "00:00-12:00 5.00+ (5.00+ to 5.00+)"
-    expect line_of(output, "12:00-24:00") == "12:00-24:00 4.00 (4.00 to 4.00)"
+    expect line_of(output, "(all)")
+      .ends_with("00:00-12:00 300 0:20 (0:20 to 0:20) 5.00+ (5.00+ to 5.00+)")
+    expect line_of(output, "Base, 12:00-24:00").contains(" 300 1:30 ")
+    expect output.contains("4.00 (4.00 to 4.00)")
     expect run_command("town.csv --periods 24").exit_code == 2
+  })
+}
+
+test "a district with slow streets has its own line, and a small one has none" with scenarios {
+  lanes = List.filled_by(50, n => row("L{n}", "Lanes", 40 + 100 * (1 + n % 4), 7, "{1 + n % 4}"))
+  log = header + (fanned_rows() + lanes + [row("I", "Isle", 100, 7, "1")]).join("")
+  with_tool(() => {
+    output = run_command("- --resamples 100", input: log).stdout
+    reaches = output.cut_text("Reach:").1 else panic("there are lines")
+    expect line_of(reaches, "Lanes")
+      == "Lanes 100.0 (100.0 to 100.0) 06:00-10:00 50 0:40 (0:40 to 0:40) 2.00 (2.00 to 2.00)"
+    expect line_of(reaches, "Isle")
+      == "Isle has no line, as no period of the day has enough trips with a distance."
   })
 }
 

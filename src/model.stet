@@ -7,6 +7,7 @@ import ./uncertainty { Estimate, Resampling }
 
 // In each of these lists there's an item for each of the standard's percentiles.
 pub data Model {
+  main: Size,                // which item is the target's
   slopes: List<Estimate>,    // in tenths of a second for each unit of distance
   periods: List<PeriodFit>,  // only those that have enough trips
   farthest: Distance,        // the longest trip, past which the lines say nothing
@@ -38,6 +39,7 @@ pub fn fit(all_trips: [Trip], day: Day, standard: Standard) -> Model {
     else panic("a period has trips")
   fits = fit_with_resamples(periods, farthest, standard)
   Model {
+    main: fits.main,
     slopes: fits.slopes(),
     periods: List.filled_by(periods.size, i => PeriodFit {
       period: fitted[i],

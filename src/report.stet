@@ -17,7 +17,7 @@ pub fn write(incidents: [Incident], other_units: Map<Text, Int>, settings: Setti
   judged = districts.judge_all(incidents, standard)
   regression = {
     fitted = model.fit(logs.trips_of(incidents), settings.day, standard)
-    [lines(fitted, settings), reaches(fitted, settings)].join("\n")
+    [lines(fitted, settings), reaches(fitted, judged, settings)].join("\n")
   } catch e {
     "No lines were fitted, as {e.reason}.\n"
   }
@@ -92,18 +92,46 @@ fn lines(fitted: Model, settings: Settings) -> Text {
   text
 }
 
-fn reaches(fitted: Model, settings: Settings) -> Text {
-  rows: List<List<Text>> = fitted.periods.map(fit => [
+// Each district gets a line of its own, since its streets may be quicker or slower than the rest.
+fn reaches(whole: Model, judged: [District], settings: Settings) -> Text {
+  (standard, unit) = (settings.standard, settings.distance_unit)
+  var rows: List<List<Text>> = [
+    ["District", "Seconds per {unit}", "Period", "Trips", "Base", "Reach, {unit}"],
+  ]
+  rows.append(reach_rows("(all)", whole, settings))
+
+  var notes = ""
+  alone = Standard { ..standard, other_percents: [] }
+  for district in judged {
+    own = model.fit(district.trips, settings.day, alone) catch e {
+      notes.add("{printf.replace_control_chars(district.name)} has no line, as {e.reason}.\n")
+      continue
+    }
+
+    rows.append(reach_rows(district.name, own, settings))
+  }
+
+  "Reach: how far an engine gets within {minutes(standard.seconds)}, "
+    + "by each district's own {ordinal(standard.percent)} percentile line\n\n"
+    + "{layout(rows, words: [2])}{notes}"
+}
+
+fn reach_rows(name: Str, fitted: Model, settings: Settings) -> List<List<Text>> {
+  var rows: List<List<Text>> = fitted.periods.map(fit => [
+    "",
+    "",
     settings.day.period_name(fit.period),
+    fit.trip_count.with_commas(),
+    with_interval(fit.intercepts[fitted.main], n => minutes(n)),
     with_interval(fit.reach, reach => reach_text(reach, fitted.farthest)),
   ])
 
-  standard = settings.standard
-  "Reach: how many {settings.distance_unit} an engine covers within {minutes(standard.seconds)}, "
-    + "on {standard.percent}% of calls\n\n{layout(rows, words: [1])}"
+  rows[0][0] = name
+  rows[0][1] = with_interval(fitted.slopes[fitted.main], n => figures.tenths(n))
+  rows
 }
 
-// This rounds down to hundredths. A plus says that the logs have no trip that went farther.
+// This rounds down to hundredths. A plus says that no trip went any farther.
 fn reach_text(reach: Distance, farthest: Distance) -> Text {
   "{reach / 1000}.{(reach % 1000 / 10).zero_pad(2)}{if reach == farthest { "+" } else { "" }}"
 }
