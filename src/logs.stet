@@ -1,7 +1,8 @@
 // Reads dispatch logs, and gathers their rows into incidents.
 import csv
 import zone
-import ./trips { Cancellation, Departure, Distance, Outcome, Run, Trip }
+import ./stamps { Stamp }
+import ./trips { Cancellation, Distance, Outcome, Run, Trip }
 
 pub data BadLog { line: Int, message: Text }
 
@@ -27,13 +28,14 @@ pub data Incident { id: Text, district: Text, outcome: Outcome }
 // All the rows read so far. An incident's rows may be anywhere in any of the files.
 pub type Dispatches {
   engine_types: List<Text>,
+  local: zone.Zone?,
   responses: Map<Text, Response> = Map(),
   pub readonly other_units: Map<Text, Int> = Map(),  // the rows that were passed over, by type
   has_offsets: Bool? = none,
 }
 
-pub fn Dispatches.new(engine_types: [Text]) -> Dispatches {
-  Dispatches { engine_types: engine_types.map(name => name.trim().lower_ascii()) }
+pub fn Dispatches.new(engine_types: [Text], take local: zone.Zone? = none) -> Dispatches {
+  Dispatches { engine_types: engine_types.map(name => name.trim().lower_ascii()), local }
 }
 
 pub fn Dispatches.add_file(edit self, text: Str) {
@@ -65,11 +67,14 @@ fn Dispatches.add_row(edit self, row: Row) {
   if row.incident.is_empty() { fail BadRow { message: "incident is blank" } }
   if row.district.is_empty() { fail BadRow { message: "district is blank" } }
 
+  en_route = @read_time("en_route", row.en_route)
+  arrived = @read_time("arrived", row.arrived)?.after(en_route?.earlier)
+  departure = en_route?.departure_before(arrived)
   run = Run {
     unit: row.unit,
-    departure: @read_time("en_route", row.en_route),
-    arrived: @read_time("arrived", row.arrived)?.at,
-    cancellation: @read_cancellation(row.canceled),
+    departure,
+    arrived,
+    cancellation: @read_cancellation(row.canceled, departure?.at),
     distance: read_distance(row.distance),
   }
 
@@ -88,35 +93,31 @@ fn bad_cell(column: Str, cell: Str, expected: Str) -> BadRow {
   BadRow { message: "{column} is \"{cell}\", but has to be {expected}" }
 }
 
-fn parse_time(cell: Str) -> zone.ParsedTime? {
-  // A bare date would be read as midnight.
-  if cell.has(':') { zone.parse_iso8601(cell) } else { none }
-}
-
-fn Dispatches.read_time(edit self, column: Str, cell: Str) -> Departure? {
+fn Dispatches.read_time(edit self, column: Str, cell: Str) -> Stamp? {
   if cell.is_empty() { return none }
-  parsed = parse_time(cell) else fail bad_cell(column, cell, "a time such as 2026-03-01 14:05:30")
+  parsed = stamps.parse(cell) else fail bad_cell(column, cell, "a time such as 2026-03-01 14:05:30")
   @place(parsed)
 }
 
-// A trip from a time with an offset to one without could be wrong by hours, so a mix is refused.
-fn Dispatches.place(edit self, parsed: zone.ParsedTime) -> Departure {
+// With no zone, a trip from a time with an offset to one without could be wrong by hours.
+fn Dispatches.place(edit self, parsed: zone.ParsedTime) -> Stamp {
   has_offset = parsed.offset is not none
-  if @has_offsets == (not has_offset) {
-    fail BadRow { message: "some times have a UTC offset and some don't" }
+  if @local is none and @has_offsets == (not has_offset) {
+    fail BadRow { message: "some times have a UTC offset and some don't, so --zone is needed" }
   }
 
   @has_offsets = has_offset
-  wall = parsed.local_time()
-  Departure { at: parsed.moment() else wall.date.at(wall.time), hour: wall.time.hour }
+  stamps.place(parsed, @local)
 }
 
-fn Dispatches.read_cancellation(edit self, cell: Str) -> Cancellation {
+fn Dispatches.read_cancellation(edit self, cell: Str, departed: Moment?) -> Cancellation {
   match cell.lower_ascii() {
     "" | "no" | "n" | "false" | "0" => :not_canceled
     "yes" | "y" | "true" | "1" => :on_the_way
-    else =>
-      :at(@place(parse_time(cell) else fail bad_cell("canceled", cell, "yes, no or a time")).at)
+    else => {
+      parsed = stamps.parse(cell) else fail bad_cell("canceled", cell, "yes, no or a time")
+      :at(@place(parsed).after(departed))
+    }
   }
 }
 

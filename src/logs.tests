@@ -1,3 +1,5 @@
+import tzdata
+
 const header = "incident,district,unit,unit_type,en_route,arrived,canceled,distance\n"
 
 fn load(files: [Text]) -> Dispatches {
@@ -21,6 +23,33 @@ test "a row gives a trip, at the hour when it began" {
   expect outcome_of("{times},,1.2345678") == trip(210, 23, 1235)
   expect outcome_of("{times},,") == trip(210, 23, none)
   expect outcome_of("2026-11-01T01:58-05:00,2026-11-01T01:02-06:00,,0") == trip(240, 1, 0)
+}
+
+fn outcome_in_chicago(cells: Str) -> Outcome {
+  var dispatches = Dispatches.new(["engine"], tzdata.load("America/Chicago"))
+  dispatches.add_file("{header}1,North,E1,engine,{cells}")
+  dispatches.incidents()[0].outcome
+}
+
+test "a zone gives the local hour of a time in UTC" {
+  expect outcome_in_chicago("2026-07-01T03:00Z,2026-07-01T03:04Z,,") == trip(240, 22, none)
+  expect outcome_in_chicago("2026-07-01T03:00Z,2026-06-30 22:04,,") == trip(240, 22, none)
+}
+
+test "with a zone, a change of the clocks doesn't change a trip" {
+  expect outcome_in_chicago("2026-03-08 01:58,2026-03-08 03:02,,") == trip(240, 1, none)
+  expect outcome_in_chicago("2026-03-08 01:58,2026-03-08 02:02,,") == trip(240, 1, none)
+  expect outcome_in_chicago("2026-11-01 00:58,2026-11-01 01:02,,") == trip(240, 0, none)
+
+  (left, arrived) = each(("01:10", "01:14"), ("01:58", "01:02"), ("01:58", "02:02"))
+  expect outcome_in_chicago("2026-11-01 {left},2026-11-01 {arrived},,") == trip(240, 1, none)
+}
+
+test "a cancellation in the repeated hour comes after the departure" {
+  expect outcome_in_chicago("2026-11-01 01:54,2026-11-01 01:58,2026-11-01 01:05,")
+    == trip(240, 1, none)
+  expect outcome_in_chicago("2026-11-01 01:58,2026-11-01 01:02,2026-11-01 01:01,")
+    == :gap(:canceled)
 }
 
 test "a cancellation is a flag or a time" {
@@ -65,7 +94,7 @@ test "a row that can't be read is refused, with its line" {
   expect complaint("{start}2,North,E1,engine,,,maybe,")
     == `3: canceled is "maybe", but has to be yes, no or a time`
   expect complaint("{start}2,North,E1,engine,2026-03-01T10:00Z,,,")
-    == "3: some times have a UTC offset and some don't"
+    == "3: some times have a UTC offset and some don't, so --zone is needed"
   expect complaint("{start}2,North").starts_with("3: ")
 
   time = each("2026-03-01", "14:05", "2026-02-30 14:05")

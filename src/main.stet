@@ -2,6 +2,7 @@
 import cli
 import io
 import system
+import tzdata
 import ./clock { Day }
 import ./listing
 import ./logs { Dispatches }
@@ -23,6 +24,7 @@ data Options {
   resamples: Resamples = 1000,      // how many times to resample the incidents
   seed: Int = 1,                    // where the random numbers start
   periods: Day = Day.usual(),       // the hours at which the periods of the day begin
+  zone: Text?,                      // the department's time zone, such as America/Chicago
   miles: Bool,                      // the distances are in miles, and not kilometers
   engine: List<Text> = ["engine"],  // a unit_type that counts as an engine
   trips: Bool,                      // list each incident's trip as CSV, in place of the report
@@ -34,6 +36,7 @@ Options is cli.Cli {
   files as "LOG",
   target as "--target SECONDS",
   periods as "--periods HOURS",
+  zone as "--zone NAME",
   engine as "--engine TYPE"
 }
 
@@ -55,7 +58,11 @@ fn Options.report_settings(self) -> report.Settings {
 data Failure { exit_code: u8, message: Text }
 
 fn read_logs(options: Options) -> Dispatches {
-  var dispatches = Dispatches.new(options.engine)
+  local = options.zone.map(name => {
+    tzdata.load(name) else fail Failure { exit_code: 2, message: "no time zone is named {name}" }
+  })
+
+  var dispatches = Dispatches.new(options.engine, local)
   for file in options.files {
     bytes = io.reader_or_stdin(file.path()).read_all() catch e {
       fail Failure { exit_code: 2, message: "{e}" }

@@ -192,6 +192,15 @@ test "the report accounts for what it left out" with scenarios {
   })
 }
 
+test "--zone sets the local clock" with scenarios {
+  with_tool(() => {
+    listed = run_command("--trips --zone Asia/Tokyo -", input: header + row("1", "North", 60))
+    expect listed.stdout.ends_with("1,North,E1,21,,60,\n")
+    expect run_command("--zone Atlantis small.csv")
+      == CommandResult { exit_code: 2, stderr: "firetimes: no time zone is named Atlantis\n" }
+  })
+}
+
 test "a bad log exits with 1, and a missing one with 2" with scenarios {
   with_tool(() => {
     write_file("bad.csv", "{header}5,,E1,engine,,,,\n")

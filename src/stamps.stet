@@ -1,0 +1,38 @@
+// Places a log's times on one timeline, across changes of the clocks.
+import zone
+import ./trips { Departure, Hour }
+
+// In the hour that repeats when the clocks go back, a time with no offset has two readings.
+pub data Stamp { earlier: Moment, later: Moment, hour: Hour }
+
+pub fn parse(cell: Str) -> zone.ParsedTime? {
+  // A bare date would be read as midnight.
+  if cell.has(':') { zone.parse_iso8601(cell) } else { none }
+}
+
+// With no zone, the hour is the one that's written, and the clocks never change.
+pub fn place(parsed: zone.ParsedTime, local: read zone.Zone?) -> Stamp {
+  wall = parsed.local_time()
+  some(known) = local else {
+    moment = parsed.moment() else wall.date.at(wall.time)
+    return Stamp { earlier: moment, later: moment, hour: wall.time.hour }
+  }
+
+  (earlier, later) = match parsed.moment_in(known) {
+    :unique(moment) => (moment, moment)
+    :ambiguous(first, second) => (first, second)
+    :skipped(_, by_old_clock) => (by_old_clock, by_old_clock)
+  }
+
+  Stamp { earlier, later, hour: known.to_local(earlier).time.hour }
+}
+
+// Of two readings, these choose the one that makes the shorter trip without going back in time.
+pub fn Stamp.after(self, start: Moment?) -> Moment {
+  if start is some(moment) and @earlier < moment { @later } else { @earlier }
+}
+
+pub fn Stamp.departure_before(self, end: Moment?) -> Departure {
+  at = if end is some(moment) and @later <= moment { @later } else { @earlier }
+  Departure { at, hour: @hour }
+}
