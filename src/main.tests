@@ -1,4 +1,5 @@
 // These tests run the real main on a simulated machine.
+import random
 import server/scenarios { CommandResult, run_command, start_command, write_file }
 
 const header = "incident,district,unit,unit_type,en_route,arrived,canceled,distance\n"
@@ -220,5 +221,69 @@ test "a reader that goes away ends the tool with 141" with scenarios {
     process = start_command("small.csv")
     process.close_output()
     expect process.wait_for_exit(1m) == 141
+  })
+}
+
+test "the order of the rows and files, and repeated rows, don't change the report" with scenarios {
+  var rng = random.new(each(1, 2))
+  var rows = List.filled_by(300, n => {
+    row("{n / 2}", "D{n / 2 % 2}", 100 + rng.below(150), 7, "{1 + rng.below(4)}")
+  })
+
+  with_tool(() => {
+    first = run_command("- --resamples 100", input: header + rows.join(""))
+    expect first.stdout.contains("150 incidents with an engine sent gave 150 trips")
+    expect first.stdout.contains("Fitted lines")
+    expect run_command("- --resamples 100 --seed 2", input: header + rows.join("")).stdout
+        .cut_text("Intervals").0
+      != first.stdout.cut_text("Intervals").0
+
+    rng.shuffle(edit rows)
+    write_file("a.csv", header + rows[100..].join(""))
+    write_file("b.csv", header + rows[..200].join(""))
+    expect run_command("a.csv b.csv --resamples 100") == first
+  })
+}
+
+// There are only a few incidents and minutes, so that rows often overlap and tie.
+type Few = Int where 0 <= it <= 3
+
+data Sent { incident: Few, is_engine: Bool, left: Few?, arrived: Few?, canceled: Few? }
+
+fn Sent.csv(self) -> Text {
+  times = [@left, @arrived, @canceled].map(time => time.map(n => "2026-03-01 08:0{n}") else "")
+  "{@incident},North,U,{if @is_engine { "engine" } else { "medic" }},{times.join(",")},\n"
+}
+
+// Plays an incident out minute by minute, as the spec tells it, and returns the trip's seconds.
+fn model_trip(engines: [Sent]) -> Int? {
+  var on_the_way = copy engines
+  for minute in 0..=3 {
+    on_the_way.retain(engine => engine.canceled != minute)
+    there = on_the_way.filter(engine => engine.arrived == minute)
+    if there.is_empty() { continue }
+    left = try there.filter_map(engine => engine.left).min()
+    return if left <= minute { 60 * (minute - left) } else { none }
+  }
+
+  none
+}
+
+test "the trips match a simple model" (rows: List<Sent>) with scenarios {
+  var expected = List<Text>()
+  for incident in 0..=3 {
+    engines = rows.filter(sent => sent.incident == incident and sent.is_engine)
+    if engines.is_empty() { continue }
+    expected.push("{incident}:{model_trip(engines).map(n => "{n}") else ""}")
+  }
+
+  with_tool(() => {
+    output = run_command("--trips -", input: header + rows.map(sent => sent.csv()).join("")).stdout
+    listed = output.lines()[1..].map(line => {
+      cells = line.split(',').list()
+      "{cells[0]}:{cells[5]}"
+    })
+
+    expect listed == expected
   })
 }
