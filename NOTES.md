@@ -19,3 +19,26 @@
    when enough were on time.
 6. A higher percentile is never reported as quicker than a lower one.
 7. The same trips and options give the same report, whatever the order of the rows and files.
+
+## Other rules
+- If the first engine has no en route time, or arrived before it left, the incident has no trip.
+  The second engine doesn't stand in for it.
+- An engine with no arrival time is taken not to have arrived.
+- Of engines that arrive together, the one with the slower trip counts.
+- An engine that's canceled at the very moment of its arrival was canceled on the way.
+- Each row stands alone, so an engine that's canceled and then sent again can still count.
+- A trip of no seconds counts. Fractions of a second round up, and a trip that takes exactly the
+  target is on time.
+- A trip's time of day is when it went en route.
+- A trip with no distance counts toward its district's verdict, but not toward any line.
+- A percentile is one of the trips' own times, and never a blend of two.
+- The minimum number of incidents is raised if fewer couldn't bound the percentile: to 36 for the
+  90th at 95% confidence.
+- A period needs that same minimum, of trips with a distance, to be part of a line.
+- A line's slope is fitted to a tenth of a second, and its bases are whole seconds. They round up,
+  except for percentiles below the target's, which round down.
+- An engine's row that can't be read stops the run, with its file and line. So does an incident
+  whose engines' rows name two districts, a distance over 20,000, and, without `--zone`, a mix of
+  times with and without offsets. The cells of other units' rows aren't checked.
+- Names of columns and unit types ignore case. Names of incidents and districts don't.
+- With `--zone`, a time in the hour that repeats is read so as to make its own row's trip shortest.
