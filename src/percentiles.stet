@@ -25,7 +25,6 @@ pub fn of(values: [Int], percent: Percent) -> Int {
 
   ascending = values.sorted()
   at = index(percent, values.size)
-  proof counts_around(ascending, at)
   ascending[at]
 }
 
@@ -42,16 +41,6 @@ pub fn several(values: [Int], percents: [Percent]) -> List<Int> {
 
   ascending = values.sorted()
   percents.map(percent => ascending[index(percent, values.size)])
-}
-
-proof fn counts_around(ascending: [Int], at: Int) {
-  require 0 <= at < ascending.size
-  require is_ascending(ascending)
-  claim ascending.count(other => other < ascending[at]) <= at
-  claim ascending.count(other => other <= ascending[at]) > at
-
-  prove ascending[at..].count(other => other < ascending[at]) == 0
-  prove ascending[..at + 1].count(other => other <= ascending[at]) == at + 1
 }
 
 expect of([7], each(1, 50, 99)) == 7

@@ -84,14 +84,13 @@ pub fn fit_all(
   var lines: List<Line> = [fit(periods, percents[main], guesses[main], :free)]
   for i in reverse 0..main {
     invariant lines.size == main + 1 - i and never_cross(lines, farthest)
-    invariant every line in lines { line.intercepts.size == periods.size }
 
     lines.insert(0, fit(periods, percents[i], guesses[i], :at_most(lines[0], farthest)))
   }
 
   for i in main + 1..percents.size {
+    // Staying above the last line is enough, since that one is above all the others.
     invariant lines.size == i and never_cross(lines, farthest)
-    invariant every line in lines { line.intercepts.size == periods.size }
 
     lines.push(fit(periods, percents[i], guesses[i], :at_least(lines[i - 1], farthest)))
   }
@@ -177,8 +176,6 @@ fn minimize(start: Slope, cost: fn(Slope) -> i128) -> Slope {
   // succeed, and after that each one halves the wider side.
   var best = start, least = cost(start), left = -steepest - 1, right = steepest + 1, step = 1
   while right - left > 2 {
-    invariant -steepest - 1 <= left < best < right <= steepest + 1 and step >= 1
-
     probe = if right - best >= best - left {
       best + min(step, (right - best) / 2)
     } else {

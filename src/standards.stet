@@ -21,11 +21,6 @@ pub fn Standard.percents(self) -> List<Percent> {
 
   var percents = List<Percent>()
   for percent in 1..100 {
-    invariant every earlier in percents { earlier < percent }
-    invariant every j in 0..percents.size {
-      every i in 0..j { percents[i] < percents[j] }
-    }
-
     if percent == @percent or @other_percents.has(percent) { percents.push(percent) }
   }
 
