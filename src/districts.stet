@@ -1,6 +1,6 @@
 // Judges each district against the target, from its own trips.
 import ./logs { Incident }
-import ./percentiles { is_ascending }
+import ./percentiles { is_ascending, is_percentile }
 import ./standards { Standard }
 import ./trips { Trip }
 import ./uncertainty { Estimate }
@@ -47,7 +47,15 @@ fn judge(seconds: [Int], standard: Standard) -> Finding? {
   claim if result?.verdict == :meets { enough_on_time(seconds, standard) }
   claim if result?.verdict == :misses { not enough_on_time(seconds, standard) }
 
-  // Its percentiles never cross.
+  // Its percentiles are those of all the trips, and they never cross.
+  claim if result is some(finding) {
+    is_percentile(finding.estimate.value, seconds, standard.percent)
+      and finding.times.size == standard.percents().size
+      and every i, percent in standard.percents() {
+        is_percentile(finding.times[i], seconds, percent)
+      }
+  }
+
   claim if result is some(finding) { is_ascending(finding.times) }
 
   if seconds.size < standard.fewest_incidents() { return none }
@@ -59,8 +67,32 @@ fn judge(seconds: [Int], standard: Standard) -> Finding? {
   }
 }
 
+// This reads the incidents for itself, so that a slip in `logs.trips_of` can't hide.
+spec fn trips_in(name: Str, incidents: [Incident]) -> [Trip] {
+  incidents
+    .filter(incident => incident.district == name)
+    .filter_map(incident => if incident.outcome is :trip(trip) { trip } else { none })
+}
+
 // Returns the districts in order of name.
 pub fn judge_all(incidents: [Incident], standard: Standard) -> List<District> {
+  // Each district is listed exactly once.
+  claim every incident in incidents {
+    any district in result { district.name == incident.district }
+  }
+
+  claim every district in result { district.incident_count > 0 }
+  claim every j in 0..result.size {
+    every i in 0..j { result[i].name < result[j].name }
+  }
+
+  // It's judged on every one of its own trips, however quick or slow, and on no others.
+  claim every district in result {
+    district.incident_count == incidents.count(incident => incident.district == district.name)
+      and district.trips == trips_in(district.name, incidents)
+      and district.finding == judge(district.trips.map(trip => trip.seconds), standard)
+  }
+
   var districts = List<District>()
   for name, own in incidents.group_by(incident => incident.district) {
     trips = logs.trips_of(own)
@@ -70,4 +102,39 @@ pub fn judge_all(incidents: [Incident], standard: Standard) -> List<District> {
 
   districts.sort_by(district => district.name[..])
   districts
+}
+
+spec fn reached(name: Str, incidents: [Incident]) -> Int {
+  incidents.count(incident => incident.district == name and incident.outcome is :trip(_))
+}
+
+spec fn reached_late(name: Str, incidents: [Incident], target: Int) -> Int {
+  incidents.count(incident => {
+    incident.district == name and incident.outcome is :trip(trip) and trip.seconds > target
+  })
+}
+
+spec fn is_fair(district: District, incidents: [Incident], standard: Standard) -> Bool {
+  count = reached(district.name, incidents)
+  late = reached_late(district.name, incidents, standard.seconds)
+  is_slow = late * 100 > (100 - standard.percent) * count
+  finding = district.finding else return true
+  count >= standard.min_incidents and finding.verdict != if is_slow { :meets } else { :misses }
+}
+
+// Counted straight from the incidents, a small district is never judged, a slow one is never
+// passed, and a quick one is never failed.
+pub proof fn every_verdict_is_fair(incidents: [Incident], standard: Standard) {
+  claim every district in judge_all(incidents, standard) {
+    is_fair(district, incidents, standard)
+  } by {
+    counts_agree(district.name, incidents, standard.seconds)
+  }
+}
+
+proof fn counts_agree(name: Str, incidents: [Incident], target: Int) {
+  spec seconds = trips_in(name, incidents).map(trip => trip.seconds)
+  claim seconds.size == reached(name, incidents)
+  claim seconds.count(time => time <= target)
+    == reached(name, incidents) - reached_late(name, incidents, target)
 }

@@ -37,6 +37,7 @@ pub spec fn is_ascending(values: [Int]) -> Bool {
 pub fn several(values: [Int], percents: [Percent]) -> List<Int> {
   require values.size > 0
   claim result.size == percents.size
+  claim every i, percent in percents { is_percentile(result[i], values, percent) }
   claim if is_ascending(percents) { is_ascending(result) }
 
   ascending = values.sorted()

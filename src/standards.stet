@@ -15,6 +15,10 @@ pub data Standard {
 
 // Lists the percentiles to report, in ascending order.
 pub fn Standard.percents(self) -> List<Percent> {
+  claim every percent: Percent {
+    result.has(percent) == (percent == @percent or @other_percents.has(percent))
+  }
+
   claim every j in 0..result.size {
     every i in 0..j { result[i] < result[j] }
   }
