@@ -6,12 +6,16 @@ import ./trips { Distance, Trip }
 import ./uncertainty { Estimate, Resampling }
 
 // In each of these lists there's an item for each of the standard's percentiles.
-pub data Model {
-  main: Size,                // which item is the target's
-  slopes: List<Estimate>,    // in tenths of a second for each unit of distance
-  periods: List<PeriodFit>,  // only those that have enough trips
-  farthest: Distance,        // the longest trip, past which the lines say nothing
+pub type Model {
+  pub readonly main: Size,                // which item is the target's
+  pub readonly slopes: List<Estimate>,    // in tenths of a second for each unit of distance
+  pub readonly periods: List<PeriodFit>,  // only those that have enough trips
+  pub readonly farthest: Distance,        // the longest trip, past which the lines say nothing
 }
+  claim @main < @slopes.size and every fit in @periods { fit.intercepts.size == @slopes.size }
+
+  // In the very numbers that the report prints, a higher percentile is never quicker.
+  claim every fit in @periods { stays_in_order(fit.intercepts, @slopes, @farthest) }
 
 pub data PeriodFit {
   period: Size,
@@ -25,7 +29,28 @@ pub table NoModel | reason: Str {
   one_distance    | "the distances don't vary"
 }
 
+// What a reader works out from a printed line, in ten-thousandths of a second.
+spec fn time_at(base: Estimate, slope: Estimate, distance: Int) -> Int {
+  base.value * 10_000 + slope.value * distance
+}
+
+spec fn stays_in_order(bases: [Estimate], slopes: [Estimate], farthest: Int) -> Bool {
+  every j in 0..min(bases.size, slopes.size) {
+    every i in 0..j {
+      every distance in 0..=farthest {
+        time_at(bases[i], slopes[i], distance) <= time_at(bases[j], slopes[j], distance)
+      }
+    }
+  }
+}
+
 pub fn fit(all_trips: [Trip], day: Day, standard: Standard) -> Model {
+  // There's a line for each percentile, and `main` is the target's.
+  claim if succeeds {
+    result.slopes.size == standard.percents().size
+      and standard.percents()[result.main] == standard.percent
+  }
+
   by_period = points_by_period(all_trips, day)
   fewest = standard.fewest_incidents()
   fitted = List.filled_by(by_period.size, i => i).filter(i => by_period[i].size >= fewest)
@@ -76,6 +101,10 @@ type Fits {
 
 // A point is a whole incident. They're drawn within each period, so that none is left empty.
 fn fit_with_resamples(periods: [Period], farthest: Distance, standard: Standard) -> Fits {
+  claim result.farthest == farthest and result.lines.size == standard.percents().size
+  claim result.main < result.lines.size and standard.percents()[result.main] == standard.percent
+  claim every line in result.lines { line.intercepts.size == periods.size }
+
   percents = standard.percents()
   main = percents.find(standard.percent) else panic("the target's percentile is reported")
   lines = regression.fit_all(periods, percents, main, farthest, List.filled(percents.size, 0))
@@ -102,6 +131,20 @@ fn Fits.slopes(self) -> List<Estimate> {
 fn Fits.intercepts(self, period: Size) -> List<Estimate> {
   claim result.size == @lines.size
     and every i in 0..result.size { result[i].value == @lines[i].intercepts[period] }
+  claim if every line in @lines { period < line.intercepts.size } {
+    stays_in_order(result, @slopes(), @farthest)
+  } by {
+    prove every distance in 0..=@farthest {
+      every j in 0..@lines.size {
+        every i in 0..j {
+          @lines[i].intercepts[period] * 10_000 + @lines[i].slope * distance
+            <= @lines[j].intercepts[period] * 10_000 + @lines[j].slope * distance
+        }
+      }
+    } by {
+      regression.higher_is_never_quicker(@lines, @farthest, period, distance)
+    }
+  }
 
   List.filled_by(@lines.size, i => @estimate(i, line => line.intercepts[period]))
 }

@@ -86,3 +86,16 @@ test "a very slow trip counts, and pulls on the line no more than any slow one" 
   expect with_slow.periods[0].trip_count == 201
   expect with_slow == fit(noisy(1, 200) + [trip(7, 2000, 86_400_000)], Day.usual(), quick)
 }
+
+test "each of many percentiles has its own line" {
+  // At each distance there are five trips, and each is slower to start and slower on the road.
+  fanned = List.filled_by(200, n => {
+    (units, rank) = (1 + n / 5 % 4, n % 5)
+    trip(7, 1000 * units, 10 * rank + units * (40 + 5 * rank))
+  })
+
+  model =
+    fit(fanned, Day.usual(), Standard { ..quick, percent: 70, other_percents: [10, 30, 50, 90] })
+  expect model.main == 3 and model.slopes.map(it => it.value) == [400, 450, 500, 550, 600]
+  expect model.periods[0].intercepts.map(it => it.value) == [0, 10, 20, 30, 40]
+}
