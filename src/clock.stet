@@ -3,6 +3,7 @@ import ./trips { Hour }
 
 // Each period runs from its start to the next one's, and the last runs on past midnight.
 pub type Day { starts: List<Hour> } where starts.size > 0
+  claim @starts.is_sorted()
 
 pub fn Day.usual() -> Day { Day { starts: [6, 10, 16, 20] } }
 
@@ -24,6 +25,11 @@ pub fn Day.period_count(self) -> Size { @starts.size }
 
 pub fn Day.period_at(self, hour: Hour) -> Size {
   claim result < @period_count()
+
+  // No other period has begun more recently, counting back across midnight.
+  claim every start in @starts {
+    (hour - @starts[result]).floor_mod(24) <= (hour - start).floor_mod(24)
+  }
 
   @starts.find_last_where(start => start <= hour) else @starts.size - 1
 }

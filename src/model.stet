@@ -44,11 +44,68 @@ spec fn stays_in_order(bases: [Estimate], slopes: [Estimate], farthest: Int) -> 
   }
 }
 
+// The line is in time all the way out to `reach`, and no farther. It's 0 if even the base is late.
+spec fn is_reach(reach: Int, base: Estimate, slope: Estimate, target: Int, farthest: Int) -> Bool {
+  if base.value > target { return reach == 0 }
+  0 <= reach <= farthest
+    and time_at(base, slope, reach) <= target * 10_000
+    and (reach == farthest or time_at(base, slope, reach + 1) > target * 10_000)
+}
+
+spec fn points_in(period: Int, all_trips: [Trip], day: Day) -> [Point] {
+  all_trips.filter_map(trip => {
+    if day.period_at(trip.hour) == period and trip.distance is some(distance) {
+      Point { distance, seconds: trip.seconds }
+    } else {
+      none
+    }
+  })
+}
+
+spec fn distances_vary(points: [Point]) -> Bool {
+  any a in points {
+    any b in points { a.distance != b.distance }
+  }
+}
+
 pub fn fit(all_trips: [Trip], day: Day, standard: Standard) -> Model {
   // There's a line for each percentile, and `main` is the target's.
   claim if succeeds {
     result.slopes.size == standard.percents().size
       and standard.percents()[result.main] == standard.percent
+  }
+
+  // A period is fitted exactly when it has enough trips with a distance, and none of them is lost.
+  claim if succeeds {
+    every period in 0..day.period_count() {
+      result.periods.any(fit => fit.period == period)
+        == (points_in(period, all_trips, day).size >= standard.fewest_incidents())
+    }
+  }
+
+  claim if succeeds {
+    every fit in result.periods { fit.trip_count == points_in(fit.period, all_trips, day).size }
+  }
+
+  // So the lines are in order at the distance of every trip that they were fitted to.
+  claim if succeeds {
+    every fit in result.periods {
+      every point in points_in(fit.period, all_trips, day) { point.distance <= result.farthest }
+    }
+  }
+
+  // It doesn't give up if any period has enough trips, at two distances or more.
+  claim every period in 0..day.period_count() {
+    spec points = points_in(period, all_trips, day)
+    if points.size >= standard.fewest_incidents() and distances_vary(points) { succeeds }
+  }
+
+  // Each period's reach is that of the line that's printed beside it.
+  claim if succeeds {
+    every fit in result.periods {
+      spec (base, slope) = (fit.intercepts[result.main], result.slopes[result.main])
+      is_reach(fit.reach.value, base, slope, standard.seconds, result.farthest)
+    }
   }
 
   by_period = points_by_period(all_trips, day)
@@ -60,8 +117,7 @@ pub fn fit(all_trips: [Trip], day: Day, standard: Standard) -> Model {
     fail NoModel.one_distance
   }
 
-  farthest = periods.flat_map(points => points.map(point => point.distance)).max()
-    else panic("a period has trips")
+  farthest = farthest_of(periods)
   fits = fit_with_resamples(periods, farthest, standard)
   Model {
     main: fits.main,
@@ -76,10 +132,31 @@ pub fn fit(all_trips: [Trip], day: Day, standard: Standard) -> Model {
   }
 }
 
+fn farthest_of(periods: [Period]) -> Distance {
+  claim every points in periods {
+    every point in points { point.distance <= result }
+  }
+
+  claim any points in periods {
+    any point in points { point.distance == result }
+  }
+
+  periods.flat_map(points => points.map(point => point.distance)).max()
+    else panic("a period has trips")
+}
+
 // The points are sorted, so that the order of the logs can't change what a resample draws.
 fn points_by_period(all_trips: [Trip], day: Day) -> List<List<Point>> {
+  claim result.size == day.period_count()
+  claim every period, points in result { is_permutation(points, points_in(period, all_trips, day)) }
+
   var by_period = List.filled(day.period_count(), List<Point>())
-  for trip in all_trips {
+  for at, trip in all_trips {
+    invariant by_period.size == day.period_count()
+    invariant every period, points in by_period {
+      points == points_in(period, all_trips[..at], day)
+    }
+
     if trip.distance is some(distance) {
       by_period[day.period_at(trip.hour)].push(Point { distance, seconds: trip.seconds })
     }

@@ -99,3 +99,67 @@ test "each of many percentiles has its own line" {
   expect model.main == 3 and model.slopes.map(it => it.value) == [400, 450, 500, 550, 600]
   expect model.periods[0].intercepts.map(it => it.value) == [0, 10, 20, 30, 40]
 }
+
+test "the later periods of the day have their own bases and reach too" {
+  all_day = steady(7, 40) + steady(12, 60, 62) + steady(17, 80, 63) + steady(2, 100, 64)
+  expect fit(all_day, Day.usual(), quick).periods == List.filled_by(4, period => PeriodFit {
+    period,
+    trip_count: 61 + period,
+    intercepts: List.filled(3, exactly(40 + 20 * period)),
+    reach: exactly(4000 - 400 * period),
+  })
+}
+
+// Each hour is slower than the last. A few trips take no time, take days, or have no distance.
+fn around_the_clock(seed: Int, count: Size) -> List<Trip> {
+  var rng = random.new(seed)
+  List.filled_by(count, _ => {
+    (hour, tenths) = (rng.below(24), rng.below(50))
+    seconds = 5 * hour + 6 * tenths + rng.below(101)
+    match rng.below(25) {
+      0 => trip(hour, 100 * tenths, 0)
+      1 => trip(hour, 100 * tenths, 200_000)
+      2 => trip(hour, none, seconds)
+      else => trip(hour, 100 * tenths, seconds)
+    }
+  })
+}
+
+// Turns the clock back from each trip until a period begins, and keeps those that reach `start`.
+fn measured_from(start: Int, starts: [Int], all_trips: [Trip]) -> List<Point> {
+  all_trips.filter_map(it => {
+    var hour: Int = it.hour
+    while not starts.has(hour) { hour = (hour + 23) % 24 }
+    if hour == start { Point { distance: try it.distance, seconds: it.seconds } } else { none }
+  })
+}
+
+type Starts = List<trips.Hour> where 1 <= it.size <= 6
+type Central = Int where 20 <= it <= 80
+
+test "in every period, the target's line is the lowest that enough of its trips are within" (
+  seed: u32,
+  hours: Starts,
+  percent: Central,
+) {
+  day = Day.read(hours.map(hour => "{hour}").join(",")) else panic("they're hours")
+  starts: List<Int> = Set.of(hours).keys().sorted().map(hour => Int(hour))
+  all_trips = around_the_clock(seed, 200)
+  model =
+    fit(all_trips, day, Standard { ..quick, percent, other_percents: [10], min_incidents: 20 })
+  by_period = starts.map(start => measured_from(start, starts, all_trips))
+  expect model.periods.map(it => it.trip_count) == by_period.map(it => it.size).filter(n => n >= 20)
+
+  slope = model.slopes[1].value
+  for fitted in model.periods {
+    points = by_period[fitted.period]
+    base = fitted.intercepts[1].value
+    (within_line, within_lower) =
+      (count_within(points, base, slope), count_within(points, base - 1, slope))
+    expect within_lower * 100 < percent * points.size <= within_line * 100
+  }
+}
+
+fn count_within(points: [Point], base: Int, slope: Int) -> Int {
+  points.count(point => point.seconds * 10_000 <= base * 10_000 + slope * point.distance)
+}
