@@ -181,6 +181,8 @@ fn fit_with_resamples(periods: [Period], farthest: Distance, standard: Standard)
   claim result.farthest == farthest and result.lines.size == standard.percents().size
   claim result.main < result.lines.size and standard.percents()[result.main] == standard.percent
   claim every line in result.lines { line.intercepts.size == periods.size }
+  claim result.resampling == standard.resampling
+  claim result.resampled.size == standard.resampling.resamples
 
   percents = standard.percents()
   main = percents.find(standard.percent) else panic("the target's percentile is reported")

@@ -163,3 +163,40 @@ test "in every period, the target's line is the lowest that enough of its trips 
 fn count_within(points: [Point], base: Int, slope: Int) -> Int {
   points.count(point => point.seconds * 10_000 <= base * 10_000 + slope * point.distance)
 }
+
+test "every interval is the middle of its own number's resamples, at the chosen confidence" {
+  resampling = Resampling { resamples: 200, confidence: each(50, 90, 99), seed: 7 }
+  standard = Standard { percent: 80, other_percents: [30, 90], min_incidents: 20, resampling }
+  all_trips = around_the_clock(1, 300)
+  model = fit(all_trips, Day.usual(), standard)
+
+  starts = [6, 10, 16, 20]
+  periods: List<Period> = starts.map(start => {
+    measured_from(start, starts, all_trips).sorted_by(it => (it.distance, it.seconds))
+  })
+
+  slopes: List<regression.Slope> = model.slopes.map(it => it.value)
+  refits = resampling.repeat((edit rng) => {
+    drawn: List<Period> = periods.map(points => uncertainty.resample(points, edit rng))
+    regression.fit_all(drawn, [30, 80, 90], 1, 4900, slopes)
+  })
+
+  tail = 100 - resampling.confidence
+  expect model.periods.size == 4 and model.farthest == 4900
+  for which, slope in model.slopes {
+    expect is_middle(slope, tail, refits.map(lines => lines[which].slope))
+  }
+
+  for period, fitted in model.periods {
+    expect is_middle(fitted.reach, tail, refits.map(lines => reach(lines[1], period, 240, 4900)))
+    for which, base in fitted.intercepts {
+      expect is_middle(base, tail, refits.map(lines => lines[which].intercepts[period]))
+    }
+  }
+}
+
+fn is_middle(estimate: Estimate, tail: Size, resampled: [Int]) -> Bool {
+  ascending = resampled.sorted()
+  estimate.low == min(estimate.value, ascending[tail])
+    and estimate.high == max(estimate.value, ascending.reversed()[tail])
+}

@@ -15,6 +15,8 @@ pub data Estimate { value: Int, low: Int, high: Int } where low <= value <= high
 // Calls `measure` once for each resample. Each has its own stream of random numbers, so the result
 // doesn't depend on the number of cores.
 pub fn Resampling.repeat<T>(self, measure: pure fn(edit random.Rng) -> T) -> List<T> {
+  claim result.size == @resamples
+
   parallel.filled_by(@resamples, number => {
     var rng = random.stream(@seed, number)
     measure(edit rng)
@@ -26,10 +28,25 @@ pub fn resample<T: Copy + Owned>(incidents: [T], edit rng: random.Rng) -> List<T
   List.filled_by(incidents.size, _ => incidents[rng.below(incidents.size)])
 }
 
+// A 95% interval may leave out 2.5% of the resamples at each end.
+spec fn fits_in_tail(count: Int, total: Int, confidence: Int) -> Bool {
+  2 * count * 100 <= (100 - confidence) * total
+}
+
 // Gives `value` an interval that covers the middle of what the resamples gave.
 pub fn Resampling.estimate(self, value: Int, resampled: [Int]) -> Estimate {
   require resampled.size > 0
   claim result.value == value
+
+  // Each end leaves out no more of the resamples than the confidence allows.
+  claim fits_in_tail(resampled.count(it => it < result.low), resampled.size, @confidence)
+  claim fits_in_tail(resampled.count(it => it > result.high), resampled.size, @confidence)
+
+  // It couldn't be any narrower, and still hold the value.
+  claim result.low == value
+    or not fits_in_tail(resampled.count(it => it <= result.low), resampled.size, @confidence)
+  claim result.high == value
+    or not fits_in_tail(resampled.count(it => it >= result.high), resampled.size, @confidence)
 
   ascending = resampled.sorted()
   tail = ascending.size * (100 - @confidence) / 200

@@ -57,3 +57,45 @@ test "an interval narrows as incidents are added" {
   expect estimate.value == 2249
   expect 55 <= estimate.high - estimate.low <= 70  // Theory says 2 * 1.96 * 15.
 }
+
+test "the confidence says how much of each tail is left out" {
+  resampled = List.filled_by(1000, i => 1000 - i)
+  (confidence, low, high) = each((50, 251, 750), (80, 101, 900), (99, 6, 995))
+  expect Resampling { confidence }.estimate(500, resampled) == Estimate { value: 500, low, high }
+}
+
+// Builds the binomial distribution a try at a time, and counts the outcomes in its lower tail.
+fn model_tail(tries: Size, percent: Int, confidence: Int) -> Int {
+  chance = F64(percent) / 100.0
+  var odds: List<F64> = [1.0]
+  for _ in 0..tries {
+    odds = List.filled_by(odds.size + 1, hits => {
+      (odds.get(hits) else 0.0) * (1.0 - chance) + (odds.get(hits - 1) else 0.0) * chance
+    })
+  }
+
+  var total = 0.0
+  for hits, share in odds {
+    total += share
+    if total > F64(100 - confidence) / 200.0 { return hits }
+  }
+
+  panic("the odds add up to 1")
+}
+
+test "a percentile's interval is the wider, at each end, of the resampled and the exact one" {
+  (percent, confidence) = (each(25, 50, 90), each(50, 80, 95, 99))
+  resampling = Resampling { resamples: 100, confidence, seed: each(0..6) }
+  count = 60 + 7 * resampling.seed
+
+  // Each value is its own place in the order.
+  values = List.filled_by(count, i => i)
+  at = (percent * count - 1) / 100
+  drawn = resampling.repeat((edit rng) => resample(values, edit rng).sorted()[at]).sorted()
+  tail = (100 - confidence) / 2
+  expect resampling.percentile(values.reversed(), percent) == Estimate {
+    value: at,
+    low: min(drawn[tail], model_tail(count, percent, confidence) - 1),
+    high: max(drawn[99 - tail], count - model_tail(count, 100 - percent, confidence)),
+  }
+}
