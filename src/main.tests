@@ -101,6 +101,57 @@ test "the options set the standard" with scenarios {
   })
 }
 
+// Two districts, around the clock. Some rows tie, are canceled, or aren't an engine's.
+fn busy_rows(seed: Int) -> List<Text> {
+  var rng = random.new(seed)
+  List.filled_by(900, _ => {
+    id = rng.below(500)
+    left = Moment.from_seconds(id % 24 * 3600 + 10 * rng.below(2))
+    arrived = left + Duration.from_seconds(10 * (id % 17 + rng.below(3)))
+    unit_type = ["medic", "ladder"].get(rng.below(20)) else "engine"
+    canceled = if rng.below(10) == 0 { "yes" } else { "no" }
+    "{id},D{id % 7 % 2},E{rng.below(3)},{unit_type},{left},{arrived},{canceled},{rng.below(5)}\n"
+  })
+}
+
+test "every option reaches the report, and so does every default" with scenarios {
+  chosen = Standard {
+    percent: 75,
+    seconds: 150,
+    other_percents: [20, 40, 60, 99],
+    min_incidents: 30,
+    resampling: Resampling { resamples: 110, confidence: 70, seed: -3 },
+  }
+
+  all_options = "--percentile 75 --target 150 --also 99 --also 20 --also 60 --also 40 "
+    + "--min-incidents 30 --resamples 110 --confidence 70 --seed -3 --periods 3,8,13,17,22 --miles"
+  (options, standard, hours, distance_unit) =
+    each(("", Standard {}, "6,10,16,20", "km"), (all_options[..], chosen, "3,8,13,17,22", "mi"))
+  log = header + busy_rows(1).join("")
+  var dispatches = Dispatches.new(["engine"])
+  dispatches.add_file(log)
+  day = Day.read(hours) else panic("they're hours")
+  settings = report.Settings { standard, day, distance_unit }
+  stdout = report.write(dispatches.incidents(), dispatches.other_units, settings)
+  expect stdout.contains("Fitted lines")
+  with_tool(() => expect run_command("- {options}", input: log) == CommandResult { stdout })
+}
+
+test "trips of no time, or of years, count from the log to the report" with scenarios {
+  (slow, shown) = each((86_401, "1440:01"), (600_000_000, "10000000:00"))
+  rows = List.filled_by(50, n => {
+    row("{n}", "Moor", if n < 35 { 0 } else { slow }, distance: "{1 + n % 5}")
+  })
+
+  with_tool(() => {
+    output = run_command("- --resamples 100", input: header + rows.join("")).stdout
+    expect line_of(output, "Moor")
+      == "Moor 50 50 70.0% 0:00 {shown} {shown} {shown} to {shown} misses"
+    expect line_of(output, "Base, 10:00-16:00").starts_with("Base, 10:00-16:00 50 0:00 (")
+    expect line_of(output, "Base, 10:00-16:00").contains(") {shown} (")
+  })
+}
+
 // At each distance out to 5 km, a third of the trips take 40, 50 and 60 seconds for each km. They
 // start with 20 seconds in the morning, and with 90 at night.
 fn fanned_rows() -> List<Text> {
@@ -242,6 +293,22 @@ test "the order of the rows and files, and repeated rows, don't change the repor
     write_file("a.csv", header + rows[100..].join(""))
     write_file("b.csv", header + rows[..200].join(""))
     expect run_command("a.csv b.csv --resamples 100") == first
+  })
+}
+
+test "shuffling a log with ties and gaps changes neither the report nor the list" with scenarios {
+  var rng = random.new(each(1, 2, 3))
+  var rows = busy_rows(rng.below(1000))
+  options = each("--resamples 100 --confidence 60 --min-incidents 20", "--trips")
+  with_tool(() => {
+    first = run_command("- {options}", input: header + rows.join(""))
+    expect first.exit_code == 0
+
+    rng.shuffle(edit rows)
+    write_file("a.csv", header + rows[..300].join(""))
+    write_file("b.csv", header + rows[300..].join(""))
+    expect run_command("a.csv b.csv {options}") == first
+    expect run_command("b.csv a.csv {options}") == first
   })
 }
 

@@ -1,0 +1,161 @@
+// These tests read the printed report back, and compare it with the incidents that went in.
+import random
+import ./percentiles { Percent }
+import ./trips { Trip }
+import ./uncertainty { Confidence, Resampling }
+
+const names: List<Text> = ["East", "North", "West"]
+
+// The districts differ in size and pace. Some trips take no time, take days, or have no distance.
+fn town(seed: Int) -> List<Incident> {
+  var rng = random.new(seed), incidents = List<Incident>()
+  for index, district in names {
+    (pace, fewest) = (2 + rng.below(8), [50, 1, 180][index])
+    for n in 0..fewest + rng.below(50) {
+      (hour, tenths) = (rng.below(24), rng.below(50))
+      seconds = 2 * hour + pace * tenths + rng.below(60)
+      trip = Trip { unit: "E1", seconds, hour, distance: 100 * tenths }
+      outcome: trips.Outcome = match rng.below(30) {
+        0 => :trip(Trip { ..trip, seconds: 0 })
+        1 => :trip(Trip { ..trip, seconds: 200_000 })
+        2 => :trip(Trip { ..trip, distance: none })
+        3 => :gap(Gap.all[rng.below(Gap.all.size)])
+        else => :trip(trip)
+      }
+
+      incidents.push(Incident { id: "{district}{n}", district, outcome })
+    }
+  }
+
+  rng.shuffle(edit incidents)
+  incidents
+}
+
+fn trips_from(incidents: [Incident], district: Str? = none) -> List<Trip> {
+  var found = List<Trip>()
+  for incident in incidents {
+    is_wanted = district is none or district == incident.district
+    if is_wanted and incident.outcome is :trip(trip) { found.push(trip) }
+  }
+
+  found
+}
+
+// With these, 25 incidents can always bound the target's percentile.
+type Central = Int where 20 <= it <= 80
+type Target = Int where 100 <= it <= 300
+type Others = List<Percent> where it.size <= 5
+
+data Choices { percent: Central, target: Target, others: Others, confidence: Confidence, seed: u8 }
+
+fn Choices.settings(self) -> Settings {
+  standard = Standard {
+    percent: @percent,
+    seconds: @target,
+    other_percents: @others,
+    min_incidents: 25,
+    resampling: Resampling { resamples: 120, confidence: @confidence, seed: @seed },
+  }
+
+  Settings { standard, day: Day.usual(), distance_unit: "km" }
+}
+
+fn Choices.percents(self) -> List<Percent> { Set.of(@others + [@percent]).keys().sorted() }
+
+// Returns the lines of the table that follows `title`, with single spaces between their words.
+fn table_after(title: Str, report: Str) -> List<Text> {
+  rest = report.cut_text(title).1 else return []
+  rest.lines()[2..]
+      .split_where(line => line.is_empty())
+      .first()
+      .map(rows => { rows.map(row => row.words().list().join(" ")) })
+    else []
+}
+
+fn model_verdict_row(name: Str, incidents: [Incident], choices: Choices) -> Text {
+  times = trips_from(incidents, name).map(trip => trip.seconds).sorted()
+  counts = "{name} {incidents.count(it => it.district == name)} {times.size}"
+  if times.size < 25 {
+    return "{counts} {"- ".repeat(choices.percents().size + 2)}no verdict: under 25 trips"
+  }
+
+  on_time = share(times.count(time => time <= choices.target), times.size)
+  shown = choices.percents().map(percent => minutes(times[(percent * times.size - 1) / 100]))
+  Estimate { low, high, .. } =
+    choices.settings().standard.resampling.percentile(times, choices.percent)
+  verdict = if low <= choices.target < high {
+    "too close to call"
+  } else if choices.target < low {
+    "misses"
+  } else {
+    "meets"
+  }
+
+  "{counts} {on_time} {shown.join(" ")} {minutes(low)} to {minutes(high)} {verdict}"
+}
+
+test "each district's row is that of its own incidents" (seed: u32, choices: Choices) {
+  incidents = town(seed)
+  report = write(incidents, Map(), choices.settings())
+  rows = table_after("Target:", report)
+  expect rows[0].contains(" time {choices.percents().map(it => ordinal(it)).join(" ")} ")
+  expect rows[1..] == names.map(name => model_verdict_row(name, incidents, choices))
+
+  trip_count = trips_from(incidents).size
+  expect report.contains("\n{incidents.size} incidents with an engine sent gave {trip_count} trip")
+  for gap in Gap.all {
+    count = incidents.count(it => it.outcome == :gap(gap))
+    expect report.contains(" {count} gave none, as {gap.reason}.") == (count > 0)
+  }
+}
+
+const period_names: List<Text> = ["06:00-10:00", "10:00-16:00", "16:00-20:00", "20:00-06:00"]
+
+fn cell(estimate: Estimate, show: fn(Int) -> Text) -> Text {
+  "{show(estimate.value)} ({show(estimate.low)} to {show(estimate.high)})"
+}
+
+fn model_line_rows(fitted: Model, percents: [Percent]) -> List<Text> {
+  slopes = fitted.slopes.map(slope => cell(slope, n => figures.tenths(n)))
+  var rows: List<Text> = [
+    "Trips {percents.map(it => ordinal(it)).join(" ")}",
+    "Seconds per km {fitted.periods.sum(fit => fit.trip_count)} {slopes.join(" ")}",
+  ]
+  for fit in fitted.periods {
+    bases = fit.intercepts.map(base => cell(base, n => minutes(n)))
+    rows.push("Base, {period_names[fit.period]} {fit.trip_count} {bases.join(" ")}")
+  }
+
+  rows
+}
+
+// The target's line is the same whichever other percentiles are fitted, so this fits them all.
+fn model_reach_rows(name: Str, own: [Trip], settings: Settings) -> List<Text> {
+  fitted = model.fit(own, settings.day, settings.standard) catch _ { return [] }
+  var rows = fitted.periods.map(fit => {
+    base = cell(fit.intercepts[fitted.main], n => minutes(n))
+    reach = cell(fit.reach, n => {
+      "{(F64(n / 10) / 100.0).to_fixed(2)}{if n == fitted.farthest { "+" } else { "" }}"
+    })
+
+    "{period_names[fit.period]} {fit.trip_count} {base} {reach}"
+  })
+
+  rows[0] = "{name} {cell(fitted.slopes[fitted.main], n => figures.tenths(n))} {rows[0]}"
+  rows
+}
+
+test "the lines that are printed are those of all the trips, and of each district's" (
+  seed: u32,
+  choices: Choices,
+) {
+  (incidents, settings) = (town(seed), choices.settings())
+  report = write(incidents, Map(), settings)
+  whole = model.fit(trips_from(incidents), settings.day, settings.standard)
+  expect report.contains(", up to {figures.distance(whole.farthest)} km\n")
+  expect table_after("Fitted lines", report).filter(row => not row.contains("has too few"))
+    == model_line_rows(whole, choices.percents())
+  expect table_after("Reach:", report)[1..].filter(row => not row.contains("has no line"))
+    == model_reach_rows("(all)", trips_from(incidents), settings)
+      + names.flat_map(name => model_reach_rows(name, trips_from(incidents, name), settings))
+}
