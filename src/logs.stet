@@ -61,7 +61,25 @@ pub fn Dispatches.add_file(edit self, text: Str) {
   }
 }
 
+spec fn runs_of(responses: Map<Text, Response>, id: Str) -> [Run] {
+  if responses.get(id) is some(response) { response.runs } else { [] }
+}
+
 fn Dispatches.add_row(edit self, row: Row) {
+  // An engine's row stops the run or adds one run to its own incident, whatever its times are.
+  claim if succeeds and @engine_types.has(row.unit_type.lower_ascii()) {
+    spec (before, after) =
+      (runs_of(old @responses, row.incident), runs_of(@responses, row.incident))
+    after.size == before.size + 1
+      and before.is_prefix_of(after)
+      and @responses.get(row.incident)?.district == row.district
+  }
+
+  claim if not @engine_types.has(row.unit_type.lower_ascii()) { @responses == old @responses }
+  claim every id: Text {
+    id == row.incident or @responses.get(id) == (old @responses).get(id)
+  }
+
   unit_type = row.unit_type.lower_ascii()
   if not @engine_types.has(unit_type) { return @other_units.increment(unit_type) }
   if row.incident.is_empty() { fail BadRow { message: "incident is blank" } }
@@ -152,5 +170,10 @@ pub fn Dispatches.incidents(self) -> List<Incident> {
 }
 
 pub fn trips_of(incidents: [Incident]) -> List<Trip> {
+  claim result.size == incidents.count(incident => incident.outcome is :trip(_))
+  claim every incident in incidents {
+    if incident.outcome is :trip(trip) { result.has(trip) }
+  }
+
   incidents.filter_map(incident => if incident.outcome is :trip(trip) { trip } else { none })
 }

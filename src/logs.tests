@@ -45,6 +45,24 @@ test "with a zone, a change of the clocks doesn't change a trip" {
   expect outcome_in_chicago("2026-11-01 {left},2026-11-01 {arrived},,") == trip(240, 1, none)
 }
 
+test "a trip of any length is read exactly, with or without a zone" (
+  start: u32,
+  seconds: u32,
+  has_zone: Bool,
+) {
+  left = Moment.from_seconds(start)
+  cells = "{left},{left + Duration.from_seconds(seconds)},,"
+  outcome = if has_zone { outcome_in_chicago(cells) } else { outcome_of(cells) }
+  expect outcome is :trip(timed) and timed.seconds == seconds
+}
+
+test "the longest trip that a log can hold is kept" {
+  cells = "0001-01-01 00:00,9999-12-31 23:59:59,,"
+  expect outcome_of(cells) == trip(315_537_897_599, 0, none)
+  expect outcome_in_chicago("2026-01-01 00:00,2026-07-01 00:00,,")
+    == trip(181 * 86_400 - 3600, 0, none)
+}
+
 test "a cancellation in the repeated hour comes after the departure" {
   expect outcome_in_chicago("2026-11-01 01:54,2026-11-01 01:58,2026-11-01 01:05,")
     == trip(240, 1, none)

@@ -58,6 +58,10 @@ fn Options.report_settings(self) -> report.Settings {
 data Failure { exit_code: u8, message: Text }
 
 fn read_logs(options: Options) -> Dispatches {
+  claim if succeeds {
+    Dispatches.add_file.calls.size == options.files.size and Dispatches.add_file never failed
+  }
+
   local = options.zone.map(name => {
     tzdata.load(name) else fail Failure { exit_code: 2, message: "no time zone is named {name}" }
   })
@@ -78,6 +82,13 @@ fn read_logs(options: Options) -> Dispatches {
 }
 
 fn run(options: Options) {
+  // Every incident that was read goes into the report, or into the list.
+  claim before report.write(shown, _, _) {
+    last read_logs(_) returned all and shown == all.incidents()
+  }
+
+  claim before listing.to_csv(shown) { last read_logs(_) returned all and shown == all.incidents() }
+
   dispatches = read_logs(options)
   incidents = dispatches.incidents()
   output = if options.trips {

@@ -13,6 +13,17 @@ import ./uncertainty { Estimate }
 pub data Settings { standard: Standard, day: Day, distance_unit: Text }
 
 pub fn write(incidents: [Incident], other_units: Map<Text, Int>, settings: Settings) -> Text {
+  // The verdicts that are laid out are those of all the incidents, by the chosen standard.
+  claim before verdicts(shown, shown_standard) {
+    shown_standard == settings.standard and shown == districts.judge_all(incidents, shown_standard)
+  }
+
+  // The department's lines are those of all the trips.
+  claim before lines(shown, _) {
+    model.fit(logs.trips_of(incidents), settings.day, settings.standard) returns whole
+      and shown == whole
+  }
+
   standard = settings.standard
   judged = districts.judge_all(incidents, standard)
   regression = {
