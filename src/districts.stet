@@ -138,3 +138,11 @@ proof fn counts_agree(name: Str, incidents: [Incident], target: Int) {
   claim seconds.count(time => time <= target)
     == reached(name, incidents) - reached_late(name, incidents, target)
 }
+
+// The order of a district's trips can't change its verdict, or any of its figures.
+pub proof fn order_is_ignored(a: [Int], b: [Int], standard: Standard) {
+  require is_permutation(a, b)
+  claim judge(a, standard) == judge(b, standard)
+
+  prove identical(a.sorted(), b.sorted())
+}

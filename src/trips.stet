@@ -132,3 +132,15 @@ fn trip_ending_at(moment: Moment, runs: [Run]) -> Trip? {
   tied = runs.filter_map(run => if run.arrival() == moment { run.trip() } else { none })
   tied.max_by(trip => trip.precedence())
 }
+
+// Neither the order of an incident's rows nor a repeated row can change its outcome.
+pub proof fn order_is_ignored(a: [Run], b: [Run]) {
+  require every run in a { b.has(run) }
+  require every run in b { a.has(run) }
+  claim first_engine(a) == first_engine(b)
+
+  prove earliest_arrival(a) == earliest_arrival(b)
+  prove if earliest_arrival(a) is some(moment) {
+    trip_ending_at(moment, a) == trip_ending_at(moment, b)
+  }
+}
