@@ -16,6 +16,7 @@ pub type Model {
 
   // In the very numbers that the report prints, a higher percentile is never quicker.
   claim every fit in @periods { stays_in_order(fit.intercepts, @slopes, @farthest) }
+  claim every fit in @periods { ends_are_in_order(fit.intercepts) }
 
 pub data PeriodFit {
   period: Size,
@@ -40,6 +41,14 @@ spec fn stays_in_order(bases: [Estimate], slopes: [Estimate], farthest: Int) -> 
       every distance in 0..=farthest {
         time_at(bases[i], slopes[i], distance) <= time_at(bases[j], slopes[j], distance)
       }
+    }
+  }
+}
+
+spec fn ends_are_in_order(bases: [Estimate]) -> Bool {
+  every j in 0..bases.size {
+    every i in 0..j {
+      bases[i].low <= bases[j].low and bases[i].high <= bases[j].high
     }
   }
 }
@@ -175,6 +184,7 @@ type Fits {
   resampling: Resampling,
 }
   claim never_cross(@lines, @farthest)
+  claim every lines in @resampled { lines.size == @lines.size and never_cross(lines, @farthest) }
 
 // A point is a whole incident. They're drawn within each period, so that none is left empty.
 fn fit_with_resamples(periods: [Period], farthest: Distance, standard: Standard) -> Fits {
@@ -222,6 +232,22 @@ fn Fits.intercepts(self, period: Size) -> List<Estimate> {
       }
     } by {
       regression.higher_is_never_quicker(@lines, @farthest, period, distance)
+    }
+  }
+
+  claim ends_are_in_order(result) by {
+    prove every j in 0..result.size {
+      every i in 0..j {
+        result[i].low <= result[j].low and result[i].high <= result[j].high
+      }
+    } by {
+      uncertainty.intervals_keep_order(
+        @resampling,
+        @lines[i].intercepts[period],
+        @lines[j].intercepts[period],
+        @resampled.map(lines => lines[i].intercepts[period]),
+        @resampled.map(lines => lines[j].intercepts[period]),
+      )
     }
   }
 

@@ -57,6 +57,26 @@ pub fn Resampling.estimate(self, value: Int, resampled: [Int]) -> Estimate {
   }
 }
 
+// If one number is under another in every resample, so are both ends of its interval.
+pub proof fn intervals_keep_order(
+  resampling: Resampling,
+  lower: Int,
+  upper: Int,
+  lowers: [Int],
+  uppers: [Int],
+) {
+  require lower <= upper, 0 < lowers.size == uppers.size
+  require every i in 0..lowers.size { lowers[i] <= uppers[i] }
+
+  spec (under, over) = (resampling.estimate(lower, lowers), resampling.estimate(upper, uppers))
+  claim under.low <= over.low and under.high <= over.high
+
+  prove uppers.count(it => it <= over.low) <= lowers.count(it => it < under.low)
+    or under.low <= over.low
+  prove lowers.count(it => it >= under.high) <= uppers.count(it => it > over.high)
+    or under.high <= over.high
+}
+
 // Estimates a percentile of all calls like these, given one value for each incident.
 //
 // A resample can't hold a trip that's slower than any seen, so with few incidents its interval is
