@@ -161,7 +161,6 @@ fn points_by_period(all_trips: [Trip], day: Day) -> List<List<Point>> {
 
   var by_period = List.filled(day.period_count(), List<Point>())
   for at, trip in all_trips {
-    invariant by_period.size == day.period_count()
     invariant every period, points in by_period {
       points == points_in(period, all_trips[..at], day)
     }
