@@ -94,7 +94,7 @@ fn model_verdict_row(name: Str, incidents: [Incident], choices: Choices) -> Text
   "{counts} {on_time} {shown.join(" ")} {minutes(low)} to {minutes(high)} {verdict}"
 }
 
-test "each district's row is that of its own incidents" (seed: u32, choices: Choices) {
+fn check_verdicts(seed: Int, choices: Choices) {
   incidents = town(seed)
   report = write(incidents, Map(), choices.settings())
   rows = table_after("Target:", report)
@@ -103,6 +103,8 @@ test "each district's row is that of its own incidents" (seed: u32, choices: Cho
 
   trip_count = trips_from(incidents).size
   expect report.contains("\n{incidents.size} incidents with an engine sent gave {trip_count} trip")
+  unmeasured = trips_from(incidents).count(trip => trip.distance is none)
+  expect report.contains("but not for the lines: {unmeasured}.\n") == (unmeasured > 0)
   for gap in Gap.all {
     count = incidents.count(it => it.outcome == :gap(gap))
     expect report.contains(" {count} gave none, as {gap.reason}.") == (count > 0)
@@ -145,10 +147,7 @@ fn model_reach_rows(name: Str, own: [Trip], settings: Settings) -> List<Text> {
   rows
 }
 
-test "the lines that are printed are those of all the trips, and of each district's" (
-  seed: u32,
-  choices: Choices,
-) {
+fn check_lines(seed: Int, choices: Choices) {
   (incidents, settings) = (town(seed), choices.settings())
   report = write(incidents, Map(), settings)
   whole = model.fit(trips_from(incidents), settings.day, settings.standard)
@@ -158,4 +157,39 @@ test "the lines that are printed are those of all the trips, and of each distric
   expect table_after("Reach:", report)[1..].filter(row => not row.contains("has no line"))
     == model_reach_rows("(all)", trips_from(incidents), settings)
       + names.flat_map(name => model_reach_rows(name, trips_from(incidents, name), settings))
+}
+
+test "each district's row is that of its own incidents" (seed: u32, choices: Choices) {
+  check_verdicts(seed, choices)
+}
+
+test "the printed lines are those of all the trips, and of each district's" (
+  seed: u32,
+  choices: Choices,
+) {
+  check_lines(seed, choices)
+}
+
+test "with many percentiles, each is printed in its own column" {
+  choices = Choices {
+    percent: 70,
+    target: 200,
+    others: [95, 5, 69, 71, 40],
+    confidence: 80,
+    seed: 3,
+  }
+
+  check_verdicts(1, choices)
+  check_lines(1, choices)
+}
+
+test "each period that has no line is named" {
+  settings = Choices { percent: 50, target: 200, others: [], confidence: 95, seed: 1 }.settings()
+  thin = each(0..4)
+  incidents = town(1).filter(it => {
+    it.outcome is :trip(trip) and settings.day.period_at(trip.hour) != thin
+  })
+
+  expect write(incidents, Map(), settings).lines().filter(line => line.contains("has too few"))
+    == ["{period_names[thin]} has too few trips with a distance for a line."]
 }
