@@ -63,6 +63,22 @@ test "the longest trip that a log can hold is kept" {
     == trip(181 * 86_400 - 3600, 0, none)
 }
 
+test "around the repeated hour, a trip is the shortest that its times allow" {
+  // These are minutes on the wall clock. Each from 60 to 119 comes twice, an hour apart.
+  wall = [30, 59, 60, 61, 90, 119, 120, 150]
+  (left, arrived) = (wall[each(0..8)], wall[each(0..8)])
+  cells = [left, arrived].map(n => "2026-11-01 0{n / 60}:{(n % 60).zero_pad(2)}").join(",")
+  lengths = readings(left).flat_map(start => readings(arrived).map(end => end - start))
+  expect outcome_in_chicago("{cells},,") == match lengths.filter(it => it >= 0).min() {
+    some(minutes) => trip(60 * minutes, left / 60, none)
+    none => :gap(:untimed)
+  }
+}
+
+fn readings(minute: Int) -> List<Int> {
+  if minute < 60 { [minute] } else if minute < 120 { [minute, minute + 60] } else { [minute + 60] }
+}
+
 test "a cancellation in the repeated hour comes after the departure" {
   expect outcome_in_chicago("2026-11-01 01:54,2026-11-01 01:58,2026-11-01 01:05,")
     == trip(240, 1, none)
@@ -113,6 +129,8 @@ test "a row that can't be read is refused, with its line" {
     == `3: canceled is "maybe", but has to be yes, no or a time`
   expect complaint("{start}2,North,E1,engine,2026-03-01T10:00Z,,,")
     == "3: some times have a UTC offset and some don't, so --zone is needed"
+  expect complaint("{start}2,North,E1,engine,,,2026-03-01T10:00Z,")
+    == "3: some times have a UTC offset and some don't, so --zone is needed"
   expect complaint("{start}2,North").starts_with("3: ")
 
   time = each("2026-03-01", "14:05", "2026-02-30 14:05")
@@ -121,6 +139,8 @@ test "a row that can't be read is refused, with its line" {
 }
 
 test "a distance is a number that fits on Earth" {
+  expect outcome_of("{times},,20000") == trip(210, 23, 20_000_000)
+
   cell = each("-0.001", "20000.1", "far", "NaN", "1e999")
   expect complaint("{header}1,North,E1,engine,,,,{cell}")
     == "2: distance is \"{cell}\", but has to be a number from 0 to 20000"

@@ -67,6 +67,11 @@ spec fn got_there(run: Run, moment: Moment) -> Bool {
     and not (run.cancellation is :at(canceled) and canceled <= moment)
 }
 
+spec fn was_called_off(run: Run) -> Bool {
+  run.cancellation is not :not_canceled
+    and not (run.arrived is some(moment) and got_there(run, moment))
+}
+
 spec fn came_first(run: Run, runs: [Run]) -> Bool {
   run.arrived is some(moment) and got_there(run, moment) and every other in runs {
     if other.arrived is some(earlier) and earlier < moment { not got_there(other, earlier) }
@@ -98,6 +103,11 @@ pub fn first_engine(runs: [Run]) -> Outcome {
       result is :trip(trip) and trip.seconds * 1_000_000 >= (arrived - departure.at).micros()
     }
   }
+
+  // An incident with no trip is given the true reason.
+  claim (result == :gap(:canceled)) == runs.all(run => was_called_off(run))
+  claim (result is :gap(:canceled | :no_arrival))
+    == every run in runs { not (run.arrived is some(moment) and got_there(run, moment)) }
 
   if runs.all(run => run.is_canceled()) { return :gap(:canceled) }
   earliest = earliest_arrival(runs) else return :gap(:no_arrival)
