@@ -52,3 +52,18 @@ test "the quickest and the slowest trips count toward a verdict" {
   finding = judge_all(incidents, usual)[0].finding else panic("there are 50")
   expect finding.times == [0, slow, slow] and finding.verdict == :misses
 }
+
+test "the minimum is raised just until all the trips could hardly be on one side by luck" {
+  (percent, confidence) = (each(1, 5, 30, 50, 90, 99), each(50, 80, 95, 99))
+  var fewest = 0, chance = 1.0
+  while chance > F64(100 - confidence) / 200.0 {
+    chance *= F64(max(percent, 100 - percent)) / 100.0
+    fewest += 1
+  }
+
+  resampling = uncertainty.Resampling { resamples: 100, confidence }
+  standard = Standard { percent, min_incidents: 1, resampling }
+  expect judge(times(fewest - 1, 0), standard) is none
+  expect judge(times(fewest, 0), standard)?.verdict == :meets
+  expect judge(times(0, fewest), standard)?.verdict == :misses
+}

@@ -99,3 +99,8 @@ test "a percentile's interval is the wider, at each end, of the resampled and th
     high: max(drawn[99 - tail], count - model_tail(count, 100 - percent, confidence)),
   }
 }
+
+test "no two resamples are the same, even under different seeds" {
+  draws = [1, 2].flat_map(seed => Resampling { seed }.repeat((edit rng) => rng.below(1 << 60)))
+  expect Set.of(draws).size == 2000
+}
