@@ -30,3 +30,9 @@ expect_text err 'no such file or folder'
 
 expect_exit 0 "$PROGRAM" --help
 expect_text out usage
+
+# Every write to /dev/full fails, as on a full disk.
+if [ -w /dev/full ]; then
+  expect_exit 3 sh -c '"$PROGRAM" log.csv > /dev/full'
+  expect_text err 'the output is incomplete'
+fi
