@@ -79,6 +79,12 @@ fn readings(minute: Int) -> List<Int> {
   if minute < 60 { [minute] } else if minute < 120 { [minute, minute + 60] } else { [minute + 60] }
 }
 
+test "in the repeated hour, times that tie are the same moment" {
+  expect outcome_in_chicago("2026-11-01 01:10,2026-11-01 01:14,2026-11-01 01:10,")
+    == :gap(:canceled)
+  expect outcome_in_chicago("2026-11-01 01:10,2026-11-01T01:10-06:00,,") == trip(0, 1, none)
+}
+
 test "a cancellation in the repeated hour comes after the departure" {
   expect outcome_in_chicago("2026-11-01 01:54,2026-11-01 01:58,2026-11-01 01:05,")
     == trip(240, 1, none)
