@@ -25,11 +25,17 @@ test "a row gives a trip, at the hour when it began" {
   expect outcome_of("2026-11-01T01:58-05:00,2026-11-01T01:02-06:00,,0") == trip(240, 1, 0)
 }
 
-fn outcome_in_chicago(cells: Str) -> Outcome {
+// The engines are named E1, E2 and so on.
+fn first_in_chicago(engines: [Text]) -> Outcome {
   var dispatches = Dispatches.new(["engine"], tzdata.load("America/Chicago"))
-  dispatches.add_file("{header}1,North,E1,engine,{cells}")
+  for i, cells in engines {
+    dispatches.add_file("{header}1,North,E{i + 1},engine,{cells}")
+  }
+
   dispatches.incidents()[0].outcome
 }
+
+fn outcome_in_chicago(cells: Str) -> Outcome { first_in_chicago([cells]) }
 
 test "a zone gives the local hour of a time in UTC" {
   expect outcome_in_chicago("2026-07-01T03:00Z,2026-07-01T03:04Z,,") == trip(240, 22, none)
@@ -90,6 +96,13 @@ test "a cancellation in the repeated hour comes after the departure" {
     == trip(240, 1, none)
   expect outcome_in_chicago("2026-11-01 01:58,2026-11-01 01:02,2026-11-01 01:01,")
     == :gap(:canceled)
+}
+
+test "an engine that sets out after the clocks go back isn't put ahead of the first" {
+  (left, arrived) = each(("01:58", "01:02"), ("01:55", "01:59"))
+  first = "2026-11-01 {left},2026-11-01 {arrived},,"
+  second = "{each("2026-11-01 01:03", "")},2026-11-01 01:09,,"
+  expect first_in_chicago([first, second]) == trip(240, 1, none)
 }
 
 test "a cancellation is a flag or a time" {
