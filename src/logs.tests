@@ -105,6 +105,32 @@ test "an engine that sets out after the clocks go back isn't put ahead of the fi
   expect first_in_chicago([first, second]) == trip(240, 1, none)
 }
 
+type Minutes = Int where 0 <= it < 60
+type Delay = Int where 0 <= it < 30
+
+// The delay runs from the alarm, and the other times from when the engine set out.
+data Sent { delay: Delay, arrived: Minutes?, canceled: Minutes? }
+
+fn Sent.cells(self, alarm: Moment, show: fn(Moment) -> Text) -> Text {
+  minutes: List<Minutes?> = [0, @arrived, @canceled]
+  minutes.map(time => time.map(n => show(alarm + 1m * (@delay + n))) else "").join(",") + ","
+}
+
+type Fleet = List<Sent> where 2 <= it.size <= 5
+
+test "whenever the clocks change, local times give the same outcome as UTC" (engines: Fleet) {
+  chicago = tzdata.load("America/Chicago") else panic("it's a zone")
+  for day in ["2026-03-08", "2026-11-01"] {
+    evening = stamps.parse("{day}T05:00Z")?.moment() else panic("it's a time")
+    for minute in 0..200 by 3 {
+      alarm = evening + 1m * minute
+      local = engines.map(sent => sent.cells(alarm, at => chicago.format("%Y-%m-%d %H:%M", at)))
+      utc = engines.map(sent => sent.cells(alarm, at => "{at}"))
+      expect first_in_chicago(local) == first_in_chicago(utc)
+    }
+  }
+}
+
 test "a cancellation is a flag or a time" {
   expect outcome_of("{times},{each("Yes", "y", "TRUE", "1", "2026-03-01 23:59")},2")
     == :gap(:canceled)
