@@ -10,10 +10,10 @@
 - **How few is too few?** The default is fewer than 50 incidents with a trip. It's an option.
 - **What does a dispatch log look like?** A CSV file with a row for each unit sent to an incident.
 - **Which engine was first, in the hour that repeats when the clocks go back?** A time with no
-  offset can't say. Each row is read alone, and one that fits in either hour is put in the first. So
-  a second engine that ran from 01:03 to 01:09 counts ahead of one that ran from 01:58 to 01:02,
-  across the change. Reading an incident's rows together would guess better. A log with offsets
-  isn't affected.
+  offset can't say. With `--zone`, a row that fits in either hour is put where its incident's
+  engines set out closest together. That's right if they set out less than half an hour apart, and
+  each arrived within the hour. Otherwise it can count the wrong engine. The alternative is to give
+  such incidents no trip. A log with offsets isn't affected.
 
 ## Rules that must always hold
 1. An incident counts at most once, as the trip of the first engine to arrive.

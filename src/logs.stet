@@ -1,6 +1,7 @@
 // Reads dispatch logs, and gathers their rows into incidents.
 import csv
 import zone
+import ./repeated_hour
 import ./stamps { Stamp }
 import ./trips { Cancellation, Distance, Outcome, Run, Trip }
 
@@ -86,7 +87,8 @@ fn Dispatches.add_row(edit self, row: Row) {
   if row.district.is_empty() { fail BadRow { message: "district is blank" } }
 
   en_route = @read_time("en_route", row.en_route)
-  arrived = @read_time("arrived", row.arrived)?.after(en_route?.earlier)
+  on_scene = @read_time("arrived", row.arrived)
+  arrived = on_scene?.after(en_route?.earlier)
   departure = en_route?.departure_before(arrived)
   run = Run {
     unit: row.unit,
@@ -94,6 +96,7 @@ fn Dispatches.add_row(edit self, row: Row) {
     arrived,
     cancellation: @read_cancellation(row.canceled, departure?.at),
     distance: read_distance(row.distance),
+    leeway: stamps.leeway(en_route, on_scene),
   }
 
   edit response =
@@ -159,13 +162,13 @@ pub fn Dispatches.incidents(self) -> List<Incident> {
   claim every incident in result {
     @responses.get(incident.id) is some(response)
       and incident.district == response.district
-      and incident.outcome == trips.first_engine(response.runs)
+      and incident.outcome == trips.first_engine(repeated_hour.settle(response.runs))
   }
 
   @responses.map((id, response) => Incident {
     id,
     district: response.district,
-    outcome: trips.first_engine(response.runs),
+    outcome: trips.first_engine(repeated_hour.settle(response.runs)),
   })
 }
 

@@ -105,6 +105,15 @@ test "an engine that sets out after the clocks go back isn't put ahead of the fi
   expect first_in_chicago([first, second]) == trip(240, 1, none)
 }
 
+test "a slow trip in the repeated hour keeps its length, whichever hour it's put in" {
+  other = each("00:59", "01:59", "02:00")
+  runs: List<Text> = [
+    "2026-11-01 01:01,2026-11-01 01:59,,",
+    "2026-11-01 {other},2026-11-01 02:05,,",
+  ]
+  expect first_in_chicago(runs) == trip(58 * 60, 1, none)
+}
+
 type Minutes = Int where 0 <= it < 60
 type Delay = Int where 0 <= it < 30
 

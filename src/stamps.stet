@@ -36,3 +36,11 @@ pub fn Stamp.departure_before(self, end: Moment?) -> Departure {
   at = if end is some(moment) and @later <= moment { @later } else { @earlier }
   Departure { at, hour: @hour }
 }
+
+// A run that fits in either of the repeated hours is put in the first. This says how much later
+// the second is.
+pub fn leeway(en_route: Stamp?, arrived: Stamp?) -> Duration {
+  end = arrived else return 0s
+  if en_route is some(start) and start.earlier == start.later { return 0s }
+  end.later - end.after(en_route?.earlier)
+}

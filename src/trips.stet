@@ -22,6 +22,7 @@ pub data Run {
   arrived: Moment?,
   cancellation: Cancellation,
   distance: Distance?,
+  leeway: Duration = 0s,  // how much later it all may have been, in the hour that repeats
 }
 
 pub data Trip { unit: Text, seconds: Seconds, hour: Hour, distance: Distance? }
