@@ -62,6 +62,13 @@ test "a trip of any length is read exactly, with or without a zone" (
   expect outcome is :trip(timed) and timed.seconds == seconds
 }
 
+test "a time is read to the microsecond, with or without an offset or a zone" {
+  (day, offset) = (each("2026-03-01", "9999-12-31"), each("", "Z", "-05:00"))
+  cells = "{day}T18:58:00{offset},{day}T19:02:00.000001{offset},,"
+  outcome = if each(false, true) { outcome_in_chicago(cells) } else { outcome_of(cells) }
+  expect outcome is :trip(timed) and timed.seconds == 241
+}
+
 test "the longest trip that a log can hold is kept" {
   cells = "0001-01-01 00:00,9999-12-31 23:59:59,,"
   expect outcome_of(cells) == trip(315_537_897_599, 0, none)
