@@ -10,12 +10,13 @@ pub fn parse(cell: Str) -> zone.ParsedTime? {
   if cell.has(':') { zone.parse_iso8601(cell) } else { none }
 }
 
+const utc = zone.Zone.new_utc()
+
 // With no zone, the hour is the one that's written, and the clocks never change.
 pub fn place(parsed: zone.ParsedTime, local: read zone.Zone?) -> Stamp {
-  wall = parsed.local_time()
   some(known) = local else {
-    moment = parsed.moment() else wall.date.at(wall.time)
-    return Stamp { earlier: moment, later: moment, hour: wall.time.hour }
+    :unique(moment) = parsed.moment_in(utc) else panic("UTC's clocks never change")
+    return Stamp { earlier: moment, later: moment, hour: parsed.local_time().time.hour }
   }
 
   (earlier, later) = match parsed.moment_in(known) {
