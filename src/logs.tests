@@ -163,6 +163,10 @@ test "columns are found by name, whatever their order, case and spacing" {
   expect dispatches.other_units.is_empty()
 }
 
+test "two columns that aren't used may have the same name" {
+  expect complaint("note,note,{header}a,b,1,North,E1,engine,{times},,2") == "accepted"
+}
+
 test "an incident counts once, though its rows are repeated and in several files" {
   first = "{header}1,North,E1,engine,{times},,2\n"
   second = "{header}1,North,E2,engine,2026-03-01 23:58,2026-03-02 00:05,,3\n"
