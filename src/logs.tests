@@ -167,6 +167,32 @@ test "two columns that aren't used may have the same name" {
   expect complaint("note,note,{header}a,b,1,North,E1,engine,{times},,2") == "accepted"
 }
 
+type OtherName = Int where 0 <= it < 4
+
+test "other columns change nothing, wherever they are and whatever they hold" (
+  others: List<(u8, OtherName, Text)>,
+) {
+  var names: List<Text> = header.trim().split(',').map(name => "{name}")
+  var cells: List<Text> = "7,North,E1,engine,{times},,2".split(',').map(cell => "{cell}")
+  for (place, name, cell) in others {
+    at = Int(place) % (names.size + 1)
+    names.insert(at, ["", "note", " Note", "unit_id"][name])
+    cells.insert(at, cell)
+  }
+
+  var writer = csv.Writer.for_programs(',')
+  writer.write_row(names)
+  writer.write_row(cells)
+  expect load([writer.take_text()]).incidents()
+    == [Incident { id: "7", district: "North", outcome: trip(210, 23, 2000) }]
+}
+
+test "a log is refused if it isn't clear which cell a column means" {
+  expect complaint("Arrived,{header}").starts_with("1: two columns ")
+  expect complaint("{header}1,North,E1,engine,{times},{each(",2,5", "")}")
+    == "2: a row has a different number of cells than the header"
+}
+
 test "an incident counts once, though its rows are repeated and in several files" {
   first = "{header}1,North,E1,engine,{times},,2\n"
   second = "{header}1,North,E2,engine,2026-03-01 23:58,2026-03-02 00:05,,3\n"
