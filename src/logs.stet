@@ -20,7 +20,16 @@ data Row {
   distance: Text,
 }
 
-Row is csv.Csv
+const columns: List<Text> = [
+  "incident", "district", "unit", "unit_type", "en_route", "arrived", "canceled", "distance",
+]
+
+// `places` says where each of `columns` is among the cells.
+fn pick_cells(cells: [Text], places: [Size]) -> Row {
+  [incident, district, unit, unit_type, en_route, arrived, canceled, distance] =
+    places.map(at => cells[at].trim()) else panic("each column has a place")
+  Row { incident, district, unit, unit_type, en_route, arrived, canceled, distance }
+}
 
 type Response { district: Text, runs: List<Run> = [] }
 
@@ -40,26 +49,37 @@ pub fn Dispatches.new(engine_types: [Text], take local: zone.Zone? = none) -> Di
 }
 
 pub fn Dispatches.add_file(edit self, text: Str) {
+  var reader = csv.reader(text, ',')
   {
-    var reader = csv.named_reader(text, ',')
-    reader.rename_columns(name => name.trim().lower_ascii())
-    for column in csv.column_names<Row>() {
-      if not reader.names.has(column) {
-        fail BadLog { line: reader.line, message: "there is no column named {column}" }
-      }
+    names: List<Text> = if reader.next() {
+      reader.row.map(name => name.trim().lower_ascii())
+    } else {
+      []
     }
 
+    places = columns.map(column => find_column(column, names))
     while reader.next() {
       if reader.row.all(cell => cell.is_blank()) { continue }
-      row = reader.decode<Row>(csv.RecordOptions { trim_cells: true }) catch e {
-        panic("every column is there, and any cell is a Text: {e}")
+      if reader.row.size != names.size {
+        fail BadRow { message: "a row has a different number of cells than the header" }
       }
 
-      @add_row(row) catch e { fail BadLog { line: reader.line, message: e.message } }
+      @add_row(pick_cells(reader.row, places))
     }
-  } catch csv.ParseError(e) {
-    fail BadLog { line: e.line, message: "{e.kind.message()}" }
+  } catch e {
+    match e {
+      BadRow(bad) => fail BadLog { line: reader.line, message: bad.message }
+      csv.ParseError(bad) => fail BadLog { line: bad.line, message: "{bad.kind.message()}" }
+    }
   }
+}
+
+fn find_column(column: Str, names: [Text]) -> Size {
+  if names.count(name => name == column) > 1 {
+    fail BadRow { message: "two columns are named {column}" }
+  }
+
+  names.find(column) else fail BadRow { message: "there is no column named {column}" }
 }
 
 spec fn runs_of(responses: Map<Text, Response>, id: Str) -> [Run] {

@@ -188,7 +188,7 @@ test "other columns change nothing, wherever they are and whatever they hold" (
 }
 
 test "a log is refused if it isn't clear which cell a column means" {
-  expect complaint("Arrived,{header}").starts_with("1: two columns ")
+  expect complaint("Arrived,{header}") == "1: two columns are named arrived"
   expect complaint("{header}1,North,E1,engine,{times},{each(",2,5", "")}")
     == "2: a row has a different number of cells than the header"
 }
