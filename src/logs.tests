@@ -206,6 +206,17 @@ test "a unit that isn't an engine is passed over, though it arrives first" {
   expect dispatches.other_units == Map.of_pairs([("medic", 2)])
 }
 
+test "a unit's type ignores the case of accented letters too" {
+  var dispatches = Dispatches.new(["Löschfahrzeug"])
+  dispatches.add_file("{header}1,North,E1,LÖSCHFAHRZEUG,{times},,2")
+  expect dispatches.incidents().map(it => it.outcome) == [trip(210, 23, 2000)]
+}
+
+test "a no-break space after its name doesn't make an incident count twice" {
+  rows = "1,North,E1,engine,{times},,2\n1\u{a0},North,E2,engine,{times},,2"
+  expect load([header + rows]).incidents().size == 1
+}
+
 fn complaint(text: Str) -> Text {
   _ = load([text]) catch e { return "{e.line}: {e.message}" }
   "accepted"
