@@ -217,6 +217,25 @@ test "a no-break space after its name doesn't make an incident count twice" {
   expect load([header + rows]).incidents().size == 1
 }
 
+test "no kind of space around a cell matters, nor the case of a type in any alphabet" {
+  (given, logged) = each(
+    ("engine", "ENGINE"),
+    ("Автоцистерна", "АВТОЦИСТЕРНА"),
+    ("ΑΝΤΛΊΑ", "αντλία"),
+    ("camión", "Camio\u{301}n"),
+  )
+  space = each(" ", "\t", "\u{a0}", "\u{2003}", "\u{202f}", "\u{3000}")
+  var cells: List<Text> =
+    "{header.trim()},7,North,E1,{logged},{times},,2".split(',').map(cell => "{cell}")
+  padded = each(0..16)
+  cells[padded] = "{space}{cells[padded]}{space}"
+
+  var dispatches = Dispatches.new([given])
+  dispatches.add_file("{cells[..8].join(",")}\n{space}\n{cells[8..].join(",")}")
+  expect dispatches.incidents()
+    == [Incident { id: "7", district: "North", outcome: trip(210, 23, 2000) }]
+}
+
 fn complaint(text: Str) -> Text {
   _ = load([text]) catch e { return "{e.line}: {e.message}" }
   "accepted"
