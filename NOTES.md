@@ -47,4 +47,5 @@
   whose engines' rows name two districts, a distance over 20,000, and, without `--zone`, a mix of
   times with and without offsets. The cells of other units' rows aren't checked.
 - Names of columns and unit types ignore case. Names of incidents and districts don't.
+- Spaces of any kind around a cell are ignored, and so are blank rows.
 - With `--zone`, a time in the hour that repeats is read so as to make its own row's trip shortest.

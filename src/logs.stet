@@ -1,5 +1,6 @@
 // Reads dispatch logs, and gathers their rows into incidents.
 import csv
+import unicode
 import zone
 import ./repeated_hour
 import ./stamps { Stamp }
@@ -27,7 +28,7 @@ const columns: List<Text> = [
 // `places` says where each of `columns` is among the cells.
 fn pick_cells(cells: [Text], places: [Size]) -> Row {
   [incident, district, unit, unit_type, en_route, arrived, canceled, distance] =
-    places.map(at => cells[at].trim()) else panic("each column has a place")
+    places.map(at => unicode.trim(cells[at])) else panic("each column has a place")
   Row { incident, district, unit, unit_type, en_route, arrived, canceled, distance }
 }
 
@@ -45,21 +46,21 @@ pub type Dispatches {
 }
 
 pub fn Dispatches.new(engine_types: [Text], take local: zone.Zone? = none) -> Dispatches {
-  Dispatches { engine_types: engine_types.map(name => name.trim().lower_ascii()), local }
+  Dispatches { engine_types: engine_types.map(name => unicode.name_key(name)), local }
 }
 
 pub fn Dispatches.add_file(edit self, text: Str) {
   var reader = csv.reader(text, ',')
   {
     names: List<Text> = if reader.next() {
-      reader.row.map(name => name.trim().lower_ascii())
+      reader.row.map(name => unicode.name_key(name))
     } else {
       []
     }
 
     places = columns.map(column => find_column(column, names))
     while reader.next() {
-      if reader.row.all(cell => cell.is_blank()) { continue }
+      if reader.row.all(cell => unicode.trim(cell).is_empty()) { continue }
       if reader.row.size != names.size {
         fail BadRow { message: "a row has a different number of cells than the header" }
       }
@@ -88,7 +89,7 @@ spec fn runs_of(responses: Map<Text, Response>, id: Str) -> [Run] {
 
 fn Dispatches.add_row(edit self, row: Row) {
   // An engine's row stops the run or adds one run to its own incident, whatever its times are.
-  claim if succeeds and @engine_types.has(row.unit_type.lower_ascii()) {
+  claim if succeeds and @engine_types.has(unicode.name_key(row.unit_type)) {
     spec (before, after) =
       (runs_of(old @responses, row.incident), runs_of(@responses, row.incident))
     after.size == before.size + 1
@@ -96,12 +97,12 @@ fn Dispatches.add_row(edit self, row: Row) {
       and @responses.get(row.incident)?.district == row.district
   }
 
-  claim if not @engine_types.has(row.unit_type.lower_ascii()) { @responses == old @responses }
+  claim if not @engine_types.has(unicode.name_key(row.unit_type)) { @responses == old @responses }
   claim every id: Text {
     id == row.incident or @responses.get(id) == (old @responses).get(id)
   }
 
-  unit_type = row.unit_type.lower_ascii()
+  unit_type = unicode.name_key(row.unit_type)
   if not @engine_types.has(unit_type) { return @other_units.increment(unit_type) }
   if row.incident.is_empty() { fail BadRow { message: "incident is blank" } }
   if row.district.is_empty() { fail BadRow { message: "district is blank" } }
