@@ -38,6 +38,14 @@ test "reach runs from nothing to the farthest trip" {
   expect reach(Line { ..rising, slope: each(0, -5) }, 0, 40, 6000) == 6000
 }
 
+test "a far village whose calls are all in time is within reach, though its line falls" {
+  // The line starts at 5:00, where there are no calls, and is at 3:20 by the nearest one.
+  village = List.filled_by(60, i => trip(7, 2000 + 20 * (i % 6), 200 - i % 6))
+  expect fit(village, Day.usual(), quick).periods[0].reach == exactly(2100)
+  expect fit(village, Day.usual(), Standard { ..quick, seconds: 199 }).periods[0].reach
+    == exactly(0)
+}
+
 test "a period with too few trips is left out, and trips with no distance don't make up the number" {
   thin = steady(12, 500, 49) + [trip(12, none, 100)]
   expect fit(steady(7, 40) + thin, Day.usual(), quick) == fit(steady(7, 40), Day.usual(), quick)
