@@ -117,6 +117,17 @@ pub fn fit(all_trips: [Trip], day: Day, standard: Standard) -> Model {
     }
   }
 
+  // If a line is in time at every one of its period's trips, none of them is out of reach.
+  claim if succeeds {
+    every fit in result.periods {
+      spec (base, slope) = (fit.intercepts[result.main], result.slopes[result.main])
+      spec points = points_in(fit.period, all_trips, day)
+      if points.all(point => time_at(base, slope, point.distance) <= standard.seconds * 10_000) {
+        every point in points { point.distance <= fit.reach.value }
+      }
+    }
+  }
+
   by_period = points_by_period(all_trips, day)
   fewest = standard.fewest_incidents()
   fitted = List.filled_by(by_period.size, i => i).filter(i => by_period[i].size >= fewest)
