@@ -53,9 +53,20 @@ spec fn ends_are_in_order(bases: [Estimate]) -> Bool {
   }
 }
 
-// The line is in time all the way out to `reach`, and no farther. It's 0 if even the base is late.
-spec fn is_reach(reach: Int, base: Estimate, slope: Estimate, target: Int, farthest: Int) -> Bool {
-  if base.value > target { return reach == 0 }
+spec fn is_in_time(base: Estimate, slope: Estimate, target: Int, points: [Point]) -> Bool {
+  every point in points { time_at(base, slope, point.distance) <= target * 10_000 }
+}
+
+// The line is in time at `reach`, and no farther. It's 0 if it's late from its base up to a trip.
+spec fn is_reach(
+  reach: Int,
+  base: Estimate,
+  slope: Estimate,
+  target: Int,
+  points: [Point],
+  farthest: Int,
+) -> Bool {
+  if base.value > target and not is_in_time(base, slope, target, points) { return reach == 0 }
   0 <= reach <= farthest
     and time_at(base, slope, reach) <= target * 10_000
     and (reach == farthest or time_at(base, slope, reach + 1) > target * 10_000)
@@ -113,7 +124,8 @@ pub fn fit(all_trips: [Trip], day: Day, standard: Standard) -> Model {
   claim if succeeds {
     every fit in result.periods {
       spec (base, slope) = (fit.intercepts[result.main], result.slopes[result.main])
-      is_reach(fit.reach.value, base, slope, standard.seconds, result.farthest)
+      spec points = points_in(fit.period, all_trips, day)
+      is_reach(fit.reach.value, base, slope, standard.seconds, points, result.farthest)
     }
   }
 
@@ -122,7 +134,7 @@ pub fn fit(all_trips: [Trip], day: Day, standard: Standard) -> Model {
     every fit in result.periods {
       spec (base, slope) = (fit.intercepts[result.main], result.slopes[result.main])
       spec points = points_in(fit.period, all_trips, day)
-      if points.all(point => time_at(base, slope, point.distance) <= standard.seconds * 10_000) {
+      if is_in_time(base, slope, standard.seconds, points) {
         every point in points { point.distance <= fit.reach.value }
       }
     }
@@ -146,7 +158,7 @@ pub fn fit(all_trips: [Trip], day: Day, standard: Standard) -> Model {
       period: fitted[i],
       trip_count: periods[i].size,
       intercepts: fits.intercepts(i),
-      reach: fits.estimate(fits.main, line => reach(line, i, standard.seconds, farthest)),
+      reach: fits.reach(i, periods[i], standard.seconds),
     }),
     farthest,
   }
@@ -264,9 +276,21 @@ fn Fits.intercepts(self, period: Size) -> List<Estimate> {
   List.filled_by(@lines.size, i => @estimate(i, line => line.intercepts[period]))
 }
 
-// The line isn't followed past the farthest trip, since nothing is known out there.
-fn reach(line: Line, period: Size, target: Int, farthest: Distance) -> Distance {
+fn Fits.reach(self, period: Size, points: [Point], target: Int) -> Estimate {
+  claim if @intercepts(period) returns bases and @slopes() returns slopes {
+    if every point in points { point.distance <= @farthest } {
+      is_reach(result.value, bases[@main], slopes[@main], target, points, @farthest)
+    }
+  }
+
+  nearest = points.map(point => point.distance).min() else panic("a period has trips")
+  @estimate(@main, line => reach(line, period, target, nearest, @farthest))
+}
+
+// The line isn't followed past the farthest trip, since nothing is known out there. Nor does it
+// matter that a falling line is late before the nearest one.
+fn reach(line: Line, period: Size, target: Int, nearest: Distance, farthest: Distance) -> Distance {
   spare = i128(target) * ticks_per_second - line.ticks_at(period, 0)
-  if spare < 0 { return 0 }
+  if spare < 0 and spare < i128(line.slope) * nearest { return 0 }
   if spare >= i128(line.slope) * farthest { farthest } else { Int(spare / line.slope) }
 }

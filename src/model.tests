@@ -34,8 +34,8 @@ test "each period has its own intercept and reach" {
 
 test "reach runs from nothing to the farthest trip" {
   rising = Line { slope: 500, intercepts: [40] }
-  expect [39, 40, 41, 9999].map(target => reach(rising, 0, target, 6000)) == [0, 0, 20, 6000]
-  expect reach(Line { ..rising, slope: each(0, -5) }, 0, 40, 6000) == 6000
+  expect [39, 40, 41, 9999].map(target => reach(rising, 0, target, 0, 6000)) == [0, 0, 20, 6000]
+  expect reach(Line { ..rising, slope: each(0, -5) }, 0, 40, 0, 6000) == 6000
 }
 
 test "a far village whose calls are all in time is within reach, though its line falls" {
@@ -196,7 +196,12 @@ test "every interval is the middle of its own number's resamples, at the chosen 
   }
 
   for period, fitted in model.periods {
-    expect is_middle(fitted.reach, tail, refits.map(lines => reach(lines[1], period, 240, 4900)))
+    nearest = periods[period][0].distance
+    expect is_middle(
+      fitted.reach,
+      tail,
+      refits.map(lines => reach(lines[1], period, 240, nearest, 4900)),
+    )
     for which, base in fitted.intercepts {
       expect is_middle(base, tail, refits.map(lines => lines[which].intercepts[period]))
     }
