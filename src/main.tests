@@ -221,6 +221,16 @@ test "a district with slow streets has its own line, and a small one has none" w
   })
 }
 
+test "a line has no interval where its trips are too few for its percentile" with scenarios {
+  with_tool(() => {
+    output = fanned_report("--also 99")
+    expect line_of(output, "Seconds")
+      == "Seconds per km 600 60.0 (60.0 to 60.0) 60.0 (60.0 to 60.0)"
+    expect line_of(output, "Base")
+      == "Base, 06:00-10:00 300 0:20 (0:20 to 0:20) 0:20 (under 368 trips)"
+  })
+}
+
 test "districts are judged even if no line can be fitted" with scenarios {
   with_tool(() => {
     output = run_command("town.csv").stdout

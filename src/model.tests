@@ -57,6 +57,11 @@ test "there's no line if only the time of day tells distances apart" {
   expect fit(same, Day.usual(), quick) fails :one_distance
 }
 
+test "one trip at another distance isn't enough for a line" {
+  terminal = List.filled_by(80, i => trip(7, 2000, 150 + i % 50))
+  expect fit(terminal + [trip(7, 2300, 175)], Day.usual(), quick) fails :one_distance
+}
+
 // The 90th percentile is 130 seconds, and then 60 for each unit.
 fn noisy(seed: Int, count: Size) -> List<Trip> {
   var rng = random.new(seed)
