@@ -193,3 +193,50 @@ test "each period that has no line is named" {
   expect write(incidents, Map(), settings).lines().filter(line => line.contains("has too few"))
     == ["{period_names[thin]} has too few trips with a distance for a line."]
 }
+
+// The nth percentile takes 39 + n seconds, and then 60 for each km.
+fn sampled(distances: [Int], edit rng: random.Rng) -> List<Incident> {
+  distances.map(distance => {
+    seconds = 40 + distance * 60 / 1000 + rng.below(100)
+    Incident {
+      id: "",
+      district: "D",
+      outcome: :trip(Trip { unit: "E1", seconds, hour: 7, distance }),
+    }
+  })
+}
+
+// Reads the ends of the row's last interval, if one is printed, in tenths or in seconds.
+fn last_interval(report: Str, row: Str) -> (Int, Int)? {
+  line = try report.lines().first_where(it => it.starts_with(row))
+  (low, high) = (try line.cut_last('(').1).trim_suffix(")").cut_text(" to ")
+  (try figure(low), try figure(try high))
+}
+
+fn figure(text: Str) -> Int? {
+  if text.strip_prefix("-") is some(rest) { return -(try figure(rest)) }
+  (whole, some(seconds)) = text.cut(':') else return text.replace(".", "").to_int()
+  60 * (try whole.to_int()) + (try seconds.to_int())
+}
+
+test "however few trips a line rests on, a printed 95% interval seldom misses the truth" {
+  set_time_limit(120s)
+  (near, far) = each((80, 1), (80, 2), (80, 4), (80, 8), (80, 40), (40, 40))
+  percent = each(90, 95, 99)
+  standard = Standard { other_percents: [percent], resampling: Resampling { resamples: 100 } }
+  settings = Settings { standard, day: Day.usual(), distance_unit: "km" }
+  var rng = random.new(1), slope_misses = 0, base_misses = 0
+  for _ in 0..30 {
+    report =
+      write(sampled(List.filled(near, 2000) + List.filled(far, 2500), edit rng), Map(), settings)
+    if last_interval(report, "Seconds") is some((low, high)) {
+      slope_misses += Int(not (low <= 600 <= high))
+    }
+
+    if last_interval(report, "Base") is some((low, high)) {
+      base_misses += Int(not (low <= 39 + percent <= high))
+    }
+  }
+
+  expect slope_misses <= 6 and base_misses <= 6  // At 95%, more would happen once in 1,700 tries.
+}
