@@ -41,6 +41,10 @@
 - The minimum number of incidents is raised if fewer couldn't bound the percentile: to 36 for the
   90th at 95% confidence.
 - A period needs that same minimum, of trips with a distance, to be part of a line.
+- A line also needs enough trips to bound the target's percentile (36 by default) that aren't at
+  their period's median distance, since its slope rests on those.
+- Another percentile's slope or base says "too few trips" in place of its interval, if those trips,
+  or its period's, couldn't bound it. At 95% confidence, the 95th needs 72 and the 99th needs 368.
 - A line's slope is fitted to a tenth of a second, and its bases are whole seconds. They round up,
   except for percentiles below the target's, which round down.
 - An engine's row that can't be read stops the run, with its file and line. So does an incident

@@ -227,7 +227,7 @@ test "a line has no interval where its trips are too few for its percentile" wit
     expect line_of(output, "Seconds")
       == "Seconds per km 600 60.0 (60.0 to 60.0) 60.0 (60.0 to 60.0)"
     expect line_of(output, "Base")
-      == "Base, 06:00-10:00 300 0:20 (0:20 to 0:20) 0:20 (under 368 trips)"
+      == "Base, 06:00-10:00 300 0:20 (0:20 to 0:20) 0:20 (too few trips)"
   })
 }
 

@@ -1,5 +1,6 @@
 // Fits the whole department's trips, and says how uncertain the lines are.
 import ./clock { Day }
+import ./percentiles
 import ./regression { Line, Period, Point, never_cross, ticks_per_second }
 import ./standards { Standard }
 import ./trips { Distance, Trip }
@@ -11,6 +12,7 @@ pub type Model {
   pub readonly slopes: List<Estimate>,    // in tenths of a second for each unit of distance
   pub readonly periods: List<PeriodFit>,  // only those that have enough trips
   pub readonly farthest: Distance,        // the longest trip, past which the lines say nothing
+  pub readonly varied: Size,              // how many trips the slopes rest on
 }
   claim @main < @slopes.size and every fit in @periods { fit.intercepts.size == @slopes.size }
 
@@ -27,7 +29,7 @@ pub data PeriodFit {
 
 pub table NoModel | reason: Str {
   too_few_trips   | "no period of the day has enough trips with a distance"
-  one_distance    | "the distances don't vary"
+  one_distance    | "the distances don't vary enough"
 }
 
 // What a reader works out from a printed line, in ten-thousandths of a second.
@@ -82,10 +84,19 @@ spec fn points_in(period: Int, all_trips: [Trip], day: Day) -> [Point] {
   })
 }
 
-spec fn distances_vary(points: [Point]) -> Bool {
-  any a in points {
-    any b in points { a.distance != b.distance }
-  }
+spec fn away_from(usual: Int, points: [Point]) -> Int {
+  points.count(point => point.distance != usual)
+}
+
+spec fn distances_vary(points: [Point], fewest: Int) -> Bool {
+  every usual: Int { away_from(usual, points) >= fewest }
+}
+
+proof fn order_keeps_variety(a: [Point], b: [Point], fewest: Int) {
+  require is_permutation(a, b)
+  claim distances_vary(a, fewest) == distances_vary(b, fewest)
+
+  prove every usual: Int { away_from(usual, a) == away_from(usual, b) }
 }
 
 pub fn fit(all_trips: [Trip], day: Day, standard: Standard) -> Model {
@@ -114,10 +125,13 @@ pub fn fit(all_trips: [Trip], day: Day, standard: Standard) -> Model {
     }
   }
 
-  // It doesn't give up if any period has enough trips, at two distances or more.
+  // It doesn't give up if any period has enough trips, and enough away from any one distance.
   claim every period in 0..day.period_count() {
     spec points = points_in(period, all_trips, day)
-    if points.size >= standard.fewest_incidents() and distances_vary(points) { succeeds }
+    spec fewest_varied = standard.resampling.fewest_incidents(standard.percent)
+    if points.size >= standard.fewest_incidents() and distances_vary(points, fewest_varied) {
+      succeeds
+    }
   }
 
   // Each period's reach is that of the line that's printed beside it.
@@ -145,7 +159,17 @@ pub fn fit(all_trips: [Trip], day: Day, standard: Standard) -> Model {
   fitted = List.filled_by(by_period.size, i => i).filter(i => by_period[i].size >= fewest)
   periods: List<Period> = fitted.map(i => by_period[i])
   if periods.is_empty() { fail NoModel.too_few_trips }
-  if periods.all(points => points.all(point => point.distance == points[0].distance)) {
+  varied = count_varied(periods)
+  if varied < standard.resampling.fewest_incidents(standard.percent) {
+    prove every period in 0..day.period_count() {
+      by_period[period].size < fewest
+        or not distances_vary(points_in(period, all_trips, day), varied + 1)
+    } by {
+      prove by_period[period].size < fewest or fitted.has(period)
+      prove by_period[period].size < fewest or not distances_vary(by_period[period], varied + 1)
+      order_keeps_variety(by_period[period], points_in(period, all_trips, day), varied + 1)
+    }
+
     fail NoModel.one_distance
   }
 
@@ -161,7 +185,25 @@ pub fn fit(all_trips: [Trip], day: Day, standard: Standard) -> Model {
       reach: fits.reach(i, periods[i], standard.seconds),
     }),
     farthest,
+    varied,
   }
+}
+
+// A slope rests on the trips that aren't at their period's median distance. If those are too few to
+// bound a percentile, every resample leans on the same few, and the interval is far too narrow.
+fn count_varied(periods: [Period]) -> Size {
+  claim every points in periods { not distances_vary(points, result + 1) }
+
+  var varied: Size = 0
+  for at, points in periods {
+    invariant every earlier in periods[..at] { not distances_vary(earlier, varied + 1) }
+
+    usual = percentiles.of(points.map(point => Int(point.distance)), 50)
+    varied += points.count(point => point.distance != usual)
+    prove away_from(usual, points) <= varied
+  }
+
+  varied
 }
 
 fn farthest_of(periods: [Period]) -> Distance {

@@ -62,6 +62,13 @@ test "one trip at another distance isn't enough for a line" {
   expect fit(terminal + [trip(7, 2300, 175)], Day.usual(), quick) fails :one_distance
 }
 
+test "36 trips at other distances are just enough, in whichever periods" {
+  terminal = List.filled(80, trip(7, 2000, 150)) + List.filled(80, trip(12, 3000, 210))
+  others = List.filled(20, trip(7, 1000, 90)) + List.filled(16, trip(12, 4000, 270))
+  expect fit(terminal + others, Day.usual(), quick).varied == 36
+  expect fit(terminal + others[1..], Day.usual(), quick) fails :one_distance
+}
+
 // The 90th percentile is 130 seconds, and then 60 for each unit.
 fn noisy(seed: Int, count: Size) -> List<Trip> {
   var rng = random.new(seed)

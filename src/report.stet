@@ -77,18 +77,38 @@ fn with_interval(estimate: Estimate, show: fn(Int) -> Text) -> Text {
   "{show(estimate.value)} ({show(estimate.low)} to {show(estimate.high)})"
 }
 
+// Resampling understates the doubt about a percentile that its `support` trips can't bound.
+fn line_cells(
+  estimates: [Estimate],
+  support: Size,
+  standard: Standard,
+  show: fn(Int) -> Text,
+) -> List<Text> {
+  var cells = List<Text>()
+  for i, percent in standard.percents() {
+    if support < standard.resampling.fewest_incidents(percent) {
+      cells.push("{show(estimates[i].value)} (too few trips)")
+    } else {
+      cells.push(with_interval(estimates[i], show))
+    }
+  }
+
+  cells
+}
+
 fn lines(fitted: Model, settings: Settings) -> Text {
   (standard, unit) = (settings.standard, settings.distance_unit)
   trip_count = fitted.periods.sum(fit => fit.trip_count)
   var rows: List<List<Text>> = [["", "Trips"], ["Seconds per {unit}", trip_count.with_commas()]]
   for percent in standard.percents() { rows[0].push(ordinal(percent)) }
-  for slope in fitted.slopes { rows[1].push(with_interval(slope, n => figures.tenths(n))) }
+  rows[1].append(line_cells(fitted.slopes, fitted.varied, standard, n => figures.tenths(n)))
   for fit in fitted.periods {
     var row: List<Text> = [
       "Base, {settings.day.period_name(fit.period)}",
       fit.trip_count.with_commas(),
     ]
-    for intercept in fit.intercepts { row.push(with_interval(intercept, n => minutes(n))) }
+    support = min(fit.trip_count, fitted.varied)
+    row.append(line_cells(fit.intercepts, support, standard, n => minutes(n)))
     rows.push(row)
   }
 

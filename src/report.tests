@@ -117,14 +117,29 @@ fn cell(estimate: Estimate, show: fn(Int) -> Text) -> Text {
   "{show(estimate.value)} ({show(estimate.low)} to {show(estimate.high)})"
 }
 
-fn model_line_rows(fitted: Model, percents: [Percent]) -> List<Text> {
-  slopes = fitted.slopes.map(slope => cell(slope, n => figures.tenths(n)))
+fn model_cells(
+  estimates: [Estimate],
+  count: Int,
+  choices: Choices,
+  show: fn(Int) -> Text,
+) -> List<Text> {
+  resampling = choices.settings().standard.resampling
+  List.filled_by(estimates.size, i => {
+    is_bounded = count >= resampling.fewest_incidents(choices.percents()[i])
+    if is_bounded { cell(estimates[i], show) } else { "{show(estimates[i].value)} (too few trips)" }
+  })
+}
+
+fn model_line_rows(fitted: Model, choices: Choices) -> List<Text> {
+  percents = choices.percents()
+  slopes = model_cells(fitted.slopes, fitted.varied, choices, n => figures.tenths(n))
   var rows: List<Text> = [
     "Trips {percents.map(it => ordinal(it)).join(" ")}",
     "Seconds per km {fitted.periods.sum(fit => fit.trip_count)} {slopes.join(" ")}",
   ]
   for fit in fitted.periods {
-    bases = fit.intercepts.map(base => cell(base, n => minutes(n)))
+    bases =
+      model_cells(fit.intercepts, min(fit.trip_count, fitted.varied), choices, n => minutes(n))
     rows.push("Base, {period_names[fit.period]} {fit.trip_count} {bases.join(" ")}")
   }
 
@@ -153,7 +168,7 @@ fn check_lines(seed: Int, choices: Choices) {
   whole = model.fit(trips_from(incidents), settings.day, settings.standard)
   expect report.contains(", up to {figures.distance(whole.farthest)} km\n")
   expect table_after("Fitted lines", report).filter(row => not row.contains("has too few"))
-    == model_line_rows(whole, choices.percents())
+    == model_line_rows(whole, choices)
   expect table_after("Reach:", report)[1..].filter(row => not row.contains("has no line"))
     == model_reach_rows("(all)", trips_from(incidents), settings)
       + names.flat_map(name => model_reach_rows(name, trips_from(incidents, name), settings))
