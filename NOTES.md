@@ -14,6 +14,16 @@
   engines set out closest together. That's right if they set out less than half an hour apart, and
   each arrived within the hour. Otherwise it can count the wrong engine. The alternative is to give
   such incidents no trip. A log with offsets isn't affected.
+- **What if two rows for the same run disagree about a cancellation?** Overlapping exports could.
+  Here the row that isn't canceled counts. The alternatives are to believe the other, or to stop.
+- **Should a district that was never sent an engine be listed?** Here it isn't, so one that only
+  quints serve is missing without `--engine quint`. The alternative is a row with no verdict.
+- **Should an absurd distance or date be refused?** Here it counts. One placeholder of 9999 km among
+  3,000 trips flattens every line, though no verdict changes, and an en route time in 1900 makes a
+  late trip. The alternative is a limit that the department sets.
+- **Should a line be withheld when nearly all of its trips are at nearly one distance?** Here it's
+  withheld only if they're at exactly one. With 80 trips within 20 meters and 4 far off, the slope's
+  interval is still too narrow. The alternative is to ask for some least spread of distances.
 
 ## Rules that must always hold
 1. An incident counts at most once, as the trip of the first engine to arrive.
