@@ -95,8 +95,6 @@ spec fn distances_vary(points: [Point], fewest: Int) -> Bool {
 proof fn order_keeps_variety(a: [Point], b: [Point], fewest: Int) {
   require is_permutation(a, b)
   claim distances_vary(a, fewest) == distances_vary(b, fewest)
-
-  prove every usual: Int { away_from(usual, a) == away_from(usual, b) }
 }
 
 pub fn fit(all_trips: [Trip], day: Day, standard: Standard) -> Model {
@@ -165,8 +163,6 @@ pub fn fit(all_trips: [Trip], day: Day, standard: Standard) -> Model {
       by_period[period].size < fewest
         or not distances_vary(points_in(period, all_trips, day), varied + 1)
     } by {
-      prove by_period[period].size < fewest or fitted.has(period)
-      prove by_period[period].size < fewest or not distances_vary(by_period[period], varied + 1)
       order_keeps_variety(by_period[period], points_in(period, all_trips, day), varied + 1)
     }
 
@@ -195,9 +191,7 @@ fn count_varied(periods: [Period]) -> Size {
   claim every points in periods { not distances_vary(points, result + 1) }
 
   var varied: Size = 0
-  for at, points in periods {
-    invariant every earlier in periods[..at] { not distances_vary(earlier, varied + 1) }
-
+  for points in periods {
     usual = percentiles.of(points.map(point => Int(point.distance)), 50)
     varied += points.count(point => point.distance != usual)
     prove away_from(usual, points) <= varied

@@ -72,7 +72,6 @@ pub proof fn order_is_ignored(a: [Run], b: [Run]) {
 
   prove every alarm: Moment { spread(a, alarm) == spread(b, alarm) }
   prove every alarm in possible_alarms(a) { possible_alarms(b).has(alarm) }
-  prove every alarm in possible_alarms(b) { possible_alarms(a).has(alarm) }
   prove likeliest_alarm(a) == likeliest_alarm(b)
 
   trips.order_is_ignored(settle(a), settle(b))
