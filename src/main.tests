@@ -59,6 +59,56 @@ test "each incident is listed with its trip, or the reason why it has none" with
   })
 }
 
+test "a run that one export says was canceled doesn't count from another" with scenarios {
+  first = """
+    A,North,E1,engine,2026-03-01 10:00:00,2026-03-01 10:02:00,,1
+    A,North,E2,engine,2026-03-01 10:00:00,2026-03-01 10:06:00,,3
+    B,North,E1,engine,2026-03-01 11:00:00,2026-03-01 11:02:00,no,1
+    """
+  second = """
+    A,North,E1,engine,2026-03-01 10:00:00,2026-03-01 10:02:00,yes,1
+    B,North,E1,engine,2026-03-01T11:00:00,,2026-03-01T11:01:00,1
+    """
+  stdout = """
+    incident,district,unit,hour,distance,seconds,left_out
+    A,North,E2,10,3,360,
+    B,North,,,,,every engine was canceled
+
+    """
+  with_tool(() => {
+    write_file("a.csv", header + first)
+    write_file("b.csv", header + second)
+    expect run_command("a.csv b.csv --trips") == CommandResult { stdout }
+    expect run_command("b.csv a.csv --trips") == CommandResult { stdout }
+  })
+}
+
+test "a cancellation spares other runs, and a row that had already arrived" with scenarios {
+  rows = """
+    C,North,E1,engine,2026-03-01 12:00:00,,2026-03-01 12:05:00,1
+    C,North,E1,engine,2026-03-01 12:00:00,2026-03-01 12:02:00,,1
+    D,North,E1,engine,2026-03-01 13:00:00,,yes,2
+    D,North,E1,engine,2026-03-01 13:04:00,2026-03-01 13:07:00,,2
+    E,North,,engine,2026-03-01 14:00:00,,yes,1
+    E,North,,engine,2026-03-01 14:00:00,2026-03-01 14:05:00,,4
+    F,North,E1,engine,,,yes,1
+    F,North,E1,engine,2026-03-01 15:00:00,2026-03-01 15:01:00,,1
+    G,North,E1,engine,2026-03-01 16:00:00,,yes,1
+    H,North,E1,engine,2026-03-01 16:00:00,2026-03-01 16:04:00,,2
+    """
+  stdout = """
+    incident,district,unit,hour,distance,seconds,left_out
+    C,North,E1,12,1,120,
+    D,North,E1,13,2,180,
+    E,North,,14,4,300,
+    F,North,E1,15,1,60,
+    G,North,,,,,every engine was canceled
+    H,North,E1,16,2,240,
+
+    """
+  with_tool(() => expect run_command("- --trips", input: header + rows) == CommandResult { stdout })
+}
+
 test "--engine says which units are engines" with scenarios {
   with_tool(() => {
     listed = run_command("--trips small.csv --engine Quint --engine engine").stdout
