@@ -25,11 +25,13 @@ test "a row gives a trip, at the hour when it began" {
   expect outcome_of("2026-11-01T01:58-05:00,2026-11-01T01:02-06:00,,0") == trip(240, 1, 0)
 }
 
-// The engines are named E1, E2 and so on.
-fn first_in_chicago(engines: [Text]) -> Outcome {
+// In each export, the engines are named E1, E2 and so on.
+fn first_in_chicago(engines: [Text], second_export: [Text] = []) -> Outcome {
   var dispatches = Dispatches.new(["engine"], tzdata.load("America/Chicago"))
-  for i, cells in engines {
-    dispatches.add_file("{header}1,North,E{i + 1},engine,{cells}")
+  for rows in [engines, second_export] {
+    for i, cells in rows {
+      dispatches.add_file("{header}1,North,E{i + 1},engine,{cells}")
+    }
   }
 
   dispatches.incidents()[0].outcome
@@ -145,6 +147,39 @@ test "whenever the clocks change, local times give the same outcome as UTC" (eng
       expect first_in_chicago(local) == first_in_chicago(utc)
     }
   }
+}
+
+test "whenever the clocks change, a cancellation holds from another row, in local time or UTC" (
+  engines: Fleet,
+  are_arrivals_local: Bool,
+  are_cancellations_local: Bool,
+) {
+  set_time_limit(120s)
+  chicago = tzdata.load("America/Chicago") else panic("it's a zone")
+  for day in ["2026-03-08", "2026-11-01"] {
+    evening = stamps.parse("{day}T05:00Z")?.moment() else panic("it's a time")
+    for minute in 0..200 by 7 {
+      alarm = evening + 1m * minute
+      arrivals = engines.map(sent => {
+        Sent { ..sent, canceled: none }.cells(alarm, at => written(at, chicago, are_arrivals_local))
+      })
+
+      cancellations = engines.map(sent => {
+        Sent { ..sent, arrived: none }.cells(
+          alarm,
+          at => written(at, chicago, are_cancellations_local),
+        )
+      })
+
+      whole = first_in_chicago(engines.map(sent => sent.cells(alarm, at => "{at}")))
+      expect first_in_chicago(arrivals, cancellations) == whole
+      expect first_in_chicago(cancellations, arrivals) == whole
+    }
+  }
+}
+
+fn written(at: Moment, local: zone.Zone, is_local: Bool) -> Text {
+  if is_local { local.format("%Y-%m-%d %H:%M", at) } else { "{at}" }
 }
 
 test "a cancellation is a flag or a time" {

@@ -375,18 +375,45 @@ test "shuffling a log with ties and gaps changes neither the report nor the list
 // There are only a few incidents and minutes, so that rows often overlap and tie.
 type Few = Int where 0 <= it <= 3
 
-data Sent { incident: Few, is_engine: Bool, left: Few?, arrived: Few?, canceled: Few? }
+table Unit | cell: Str {
+  first    | "E1"
+  second   | "E2"
+  blank    | ""
+}
+
+type Recall = no | yes | at(Few)
+
+data Sent {
+  incident: Few,
+  is_engine: Bool,
+  unit: Unit,
+  left: Few?,
+  arrived: Few?,
+  canceled: Recall,
+  offset: Few,  // how many hours ahead of UTC its times are written
+}
+
+fn Sent.time(self, minute: Few?) -> Text {
+  minute.map(n => "2026-03-01 0{5 + @offset}:0{n}+0{@offset}:00") else ""
+}
 
 fn Sent.csv(self) -> Text {
-  times = [@left, @arrived, @canceled].map(time => time.map(n => "2026-03-01 08:0{n}") else "")
-  "{@incident},North,U,{if @is_engine { "engine" } else { "medic" }},{times.join(",")},\n"
+  canceled: Text = if @canceled is :at(minute) { @time(minute) } else { "{@canceled == :yes}" }
+  "{@incident},North,{@unit.cell},{if @is_engine { "engine" } else { "medic" }},"
+    + "{@time(@left)},{@time(@arrived)},{canceled},\n"
+}
+
+fn Sent.is_same_run(self, other: Sent) -> Bool {
+  if @unit == :blank or @left is none { return self == other }
+  @unit == other.unit and @left == other.left
 }
 
 // Plays an incident out minute by minute, as the spec tells it, and returns the trip's seconds.
 fn model_trip(engines: [Sent]) -> Int? {
   var on_the_way = copy engines
   for minute in 0..=3 {
-    on_the_way.retain(engine => engine.canceled != minute)
+    recalled = engines.filter(engine => engine.canceled == :yes or engine.canceled == :at(minute))
+    on_the_way.retain(engine => not recalled.any(other => engine.is_same_run(other)))
     there = on_the_way.filter(engine => engine.arrived == minute)
     if there.is_empty() { continue }
     left = try there.filter_map(engine => engine.left).min()
@@ -396,7 +423,7 @@ fn model_trip(engines: [Sent]) -> Int? {
   none
 }
 
-test "the trips match a simple model" (rows: List<Sent>) with scenarios {
+fn check_trips(rows: [Sent]) {
   var expected = List<Text>()
   for incident in 0..=3 {
     engines = rows.filter(sent => sent.incident == incident and sent.is_engine)
@@ -413,4 +440,13 @@ test "the trips match a simple model" (rows: List<Sent>) with scenarios {
 
     expect listed == expected
   })
+}
+
+test "the trips match a simple model" (rows: List<Sent>) with scenarios { check_trips(rows) }
+
+test "so do those of runs whose rows disagree" (runs: List<(Sent, Sent)>) with scenarios {
+  check_trips(runs.flat_map(((one, other)) => [
+    Sent { ..one, is_engine: true },
+    Sent { ..other, incident: one.incident, unit: one.unit, left: one.left },
+  ]))
 }
