@@ -1,8 +1,6 @@
 # Notes
 
 ## Open questions about the spec
-- **What if two rows for the same run disagree about a cancellation?** Overlapping exports could.
-  Here the row that isn't canceled counts. The alternatives are to believe the other, or to stop.
 - **Should a district that was never sent an engine be listed?** Here it isn't, so one that only
   quints serve is missing without `--engine quint`. The alternative is a row with no verdict.
 - **Should an absurd distance be refused?** Here it counts. One placeholder of 9999 km among 3,000
@@ -10,7 +8,8 @@
 
 ## Rules that must always hold
 1. An incident counts at most once, as the trip of the first engine to arrive.
-2. An engine that was canceled on the way never counts.
+2. A run that any of its rows shows was canceled on the way never counts, whatever the order of the
+   rows and files.
 3. A trip is never thrown out for being slow.
 4. A district with too few incidents gets no verdict.
 5. A district is never said to meet the target when too many of its trips were late, or to miss it
@@ -28,7 +27,10 @@
 - An engine with no arrival time is taken not to have arrived.
 - Of engines that arrive together, the one with the slower trip counts.
 - An engine that's canceled at the very moment of its arrival was canceled on the way.
-- Each row stands alone, so an engine that's canceled and then sent again can still count.
+- A row with a blank unit or en route time is a run of its own. An engine that's canceled and then
+  sent again at another time can still count.
+- In the hour that repeats, an en route time with no offset matches another row's in either hour,
+  unless its own row had certainly arrived before the second.
 - A trip of no seconds counts. Fractions of a second round up, and a trip that takes exactly the
   target is on time.
 - Times are read to the microsecond, and any further digits are dropped.
@@ -48,7 +50,7 @@
 - An engine's row that can't be read stops the run, with its file and line. So does an incident
   whose engines' rows name two districts, a distance over 20,000, and, without `--zone`, a mix of
   times with and without offsets. The cells of other units' rows aren't checked.
-- Names of columns and unit types ignore case. Names of incidents and districts don't.
+- Names of columns and unit types ignore case. Names of incidents, districts and units don't.
 - Spaces of any kind around a cell are ignored, and so are blank rows.
 - With `--zone`, a time in the hour that repeats is read so as to make its own row's trip shortest.
   A row that then fits in either hour is put where its incident's engines set out closest together.

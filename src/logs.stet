@@ -2,9 +2,10 @@
 import csv
 import unicode
 import zone
+import ./cancellations
 import ./repeated_hour
 import ./stamps { Stamp }
-import ./trips { Cancellation, Distance, Outcome, Run, Trip }
+import ./trips { Cancellation, Distance, Outcome, Reading, Run, Trip }
 
 pub data BadLog { line: Int, message: Text }
 
@@ -118,6 +119,11 @@ fn Dispatches.add_row(edit self, row: Row) {
     cancellation: @read_cancellation(row.canceled, departure?.at),
     distance: read_distance(row.distance),
     leeway: stamps.leeway(en_route, on_scene),
+    other_reading: en_route?.other_departure(departure?.at, on_scene).map(left => Reading {
+      left,
+      arrived: on_scene?.after(left),
+      cancellation: @read_cancellation(row.canceled, left),
+    }),
   }
 
   edit response =
@@ -172,6 +178,32 @@ fn read_distance(cell: Str) -> Distance? {
   fail bad_cell("distance", cell, "a number from 0 to 20000")
 }
 
+// Cancellations are shared first, since settling may put a run's rows in different hours.
+fn outcome(runs: [Run]) -> Outcome {
+  spec settled = repeated_hour.settle(cancellations.share(runs))
+  claim result == trips.first_engine(settled)
+
+  // A trip is never that of a run that any of its rows shows was canceled on the way.
+  claim if result is :trip(trip) {
+    any i, run in runs {
+      trips.made(settled[i], trip)
+        and not trips.was_called_off(run)
+        and not cancellations.is_called_off(run, runs)
+    }
+  }
+
+  trips.first_engine(repeated_hour.settle(cancellations.share(runs)))
+}
+
+// Neither the order of an incident's rows nor a repeated row can change its outcome.
+pub proof fn order_is_ignored(a: [Run], b: [Run]) {
+  require every run in a { b.has(run) }
+  require every run in b { a.has(run) }
+  claim outcome(a) == outcome(b)
+
+  repeated_hour.order_is_ignored(cancellations.share(a), cancellations.share(b))
+}
+
 // Lists the incidents to which an engine was sent.
 pub fn Dispatches.incidents(self) -> List<Incident> {
   // Each incident is listed exactly once, with the outcome of all of its runs.
@@ -183,13 +215,13 @@ pub fn Dispatches.incidents(self) -> List<Incident> {
   claim every incident in result {
     @responses.get(incident.id) is some(response)
       and incident.district == response.district
-      and incident.outcome == trips.first_engine(repeated_hour.settle(response.runs))
+      and incident.outcome == outcome(response.runs)
   }
 
   @responses.map((id, response) => Incident {
     id,
     district: response.district,
-    outcome: trips.first_engine(repeated_hour.settle(response.runs)),
+    outcome: outcome(response.runs),
   })
 }
 

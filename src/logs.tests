@@ -182,6 +182,16 @@ fn written(at: Moment, local: zone.Zone, is_local: Bool) -> Text {
   if is_local { local.format("%Y-%m-%d %H:%M", at) } else { "{at}" }
 }
 
+test "in the repeated hour, a run's rows stay together though only one has an arrival" {
+  arrived = "2026-11-01 01:58,2026-11-01 {each("01:59", "01:02", "02:02")},,"
+  expect first_in_chicago([arrived], ["2026-11-01 01:58,,yes,"]) == :gap(:canceled)
+}
+
+test "an engine that's sent at the same time in both repeated hours makes two runs" {
+  arrived = "2026-11-01T01:58{each("-05:00", "")},2026-11-01 01:02,,"
+  expect first_in_chicago([arrived], ["2026-11-01T01:58-06:00,,yes,"]) == trip(240, 1, none)
+}
+
 test "a cancellation is a flag or a time" {
   expect outcome_of("{times},{each("Yes", "y", "TRUE", "1", "2026-03-01 23:59")},2")
     == :gap(:canceled)

@@ -38,6 +38,12 @@ pub fn Stamp.departure_before(self, end: Moment?) -> Departure {
   Departure { at, hour: @hour }
 }
 
+// Returns the reading that wasn't chosen, unless the engine had certainly arrived by then.
+pub fn Stamp.other_departure(self, chosen: Moment?, arrived: Stamp?) -> Moment? {
+  if @earlier == @later or (arrived is some(end) and @earlier <= end.later < @later) { return none }
+  if chosen == @later { @earlier } else { @later }
+}
+
 // A run that fits in either of the repeated hours is put in the first. This says how much later
 // the second is.
 pub fn leeway(en_route: Stamp?, arrived: Stamp?) -> Duration {

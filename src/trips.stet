@@ -15,6 +15,9 @@ pub data Departure { at: Moment, hour: Hour }  // The hour is by the local clock
 // A log may say when an engine was canceled, or only that it was.
 pub type Cancellation = not_canceled | on_the_way | at(Moment)
 
+// A row's times, if it went en route at `left`.
+pub data Reading { left: Moment, arrived: Moment?, cancellation: Cancellation }
+
 // One engine's response to one incident, as the log has it.
 pub data Run {
   unit: Text,
@@ -22,7 +25,8 @@ pub data Run {
   arrived: Moment?,
   cancellation: Cancellation,
   distance: Distance?,
-  leeway: Duration = 0s,  // how much later it all may have been, in the hour that repeats
+  leeway: Duration = 0s,           // how much later it all may have been, in the hour that repeats
+  other_reading: Reading? = none,  // if it could have gone en route in the other of those hours
 }
 
 pub data Trip { unit: Text, seconds: Seconds, hour: Hour, distance: Distance? }
@@ -37,13 +41,15 @@ pub table Gap | reason: Str {
 pub type Outcome = trip(Trip) | gap(Gap)
 
 // A cancellation that comes after the arrival only sends the crew home.
-fn Run.is_canceled(self) -> Bool {
-  match @cancellation {
+pub fn Cancellation.stops(self, arrival: Moment?) -> Bool {
+  match self {
     :not_canceled => false
     :on_the_way => true
-    :at(canceled) => not (@arrived is some(arrived) and arrived < canceled)
+    :at(canceled) => not (arrival is some(arrived) and arrived < canceled)
   }
 }
+
+fn Run.is_canceled(self) -> Bool { @cancellation.stops(@arrived) }
 
 fn Run.arrival(self) -> Moment? {
   if @is_canceled() { none } else { @arrived }
@@ -68,7 +74,7 @@ spec fn got_there(run: Run, moment: Moment) -> Bool {
     and not (run.cancellation is :at(canceled) and canceled <= moment)
 }
 
-spec fn was_called_off(run: Run) -> Bool {
+pub spec fn was_called_off(run: Run) -> Bool {
   run.cancellation is not :not_canceled
     and not (run.arrived is some(moment) and got_there(run, moment))
 }
@@ -79,7 +85,7 @@ spec fn came_first(run: Run, runs: [Run]) -> Bool {
   }
 }
 
-spec fn made(run: Run, trip: Trip) -> Bool {
+pub spec fn made(run: Run, trip: Trip) -> Bool {
   run.departure is some(departure)
     and run.arrived is some(arrived)
     and 0 <= trip.seconds * 1_000_000 - (arrived - departure.at).micros() < 1_000_000
