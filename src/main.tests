@@ -131,6 +131,30 @@ test "each district is reported with its verdict" with scenarios {
   with_tool(() => expect run_command("town.csv").stdout.starts_with(expected))
 }
 
+test "a district that was sent no engine is listed" with scenarios {
+  rows = """
+    A,North,E1,engine,2026-03-01 10:00:00,2026-03-01 10:02:00,,1
+    B,Hill,Q7,quint,2026-03-01 11:00:00,2026-03-01 11:06:00,,4
+    C,North,M1,medic,2026-03-01 12:00:00,2026-03-01 12:03:00,,2
+    D,,M1,medic,2026-03-01 13:00:00,2026-03-01 13:03:00,,2
+    """
+  stdout = """
+    Target: 90% of calls reached within 4:00 of travel
+
+    District  Incidents  Trips  On time  50th  90th  95th  90th, 95% interval  Verdict
+    Hill              0      0        -     -     -     -                   -  no verdict: no engine was sent
+    North             1      1        -     -     -     -                   -  no verdict: under 50 trips
+
+    No lines were fitted, as no period of the day has enough trips with a distance.
+
+    1 incident with an engine sent gave 1 trip.
+    Rows for other types of unit were passed over: "medic" (2), "quint" (1).
+    Intervals use 1,000 resamples, with seed 1.
+
+    """
+  with_tool(() => expect run_command("-", input: header + rows) == CommandResult { stdout })
+}
+
 // Returns the words of the first line that begins with `start`, with single spaces between them.
 fn line_of(output: Str, start: Str) -> Text {
   line = output.lines().first_where(it => it.starts_with(start)) else return "no such line"
@@ -268,6 +292,14 @@ test "a district with slow streets has its own line, and a small one has none" w
       == "Lanes 100.0 (100.0 to 100.0) 06:00-10:00 50 0:40 (0:40 to 0:40) 2.00 (2.00 to 2.00)"
     expect line_of(reaches, "Isle")
       == "Isle has no line, as no period of the day has enough trips with a distance."
+  })
+}
+
+test "a district that was sent no engine is said to have no line" with scenarios {
+  log = header + fanned_rows().join("") + "Q,Hill,Q7,quint,,,,\n"
+  with_tool(() => {
+    expect line_of(run_command("- --resamples 100", input: log).stdout, "Hill has")
+      == "Hill has no line, as no period of the day has enough trips with a distance."
   })
 }
 
