@@ -482,3 +482,35 @@ test "so do those of runs whose rows disagree" (runs: List<(Sent, Sent)>) with s
     Sent { ..other, incident: one.incident, unit: one.unit, left: one.left },
   ]))
 }
+
+test "each district that any row names has one row of verdicts, in order of name" (
+  engines: List<(Few, Bool)>,
+  others: List<(Few, Few?)>,
+) with scenarios {
+  engine_rows = engines.map(((n, is_canceled)) => "{n},D{n},E1,engine,,,{is_canceled},\n")
+  other_rows = others.map(((incident, district)) => {
+    "{incident}, {district.map(n => "D{n}") else ""},Q1,quint,?,?,?,?\n"
+  })
+
+  var expected = List<Text>()
+  for n in 0..=3 {
+    if engines.any(engine => engine.0 == n) {
+      expected.push("D{n} 1 0 - - - - - no verdict: under 50 trips")
+    } else if others.any(other => other.1 == n) {
+      expected.push("D{n} 0 0 - - - - - no verdict: no engine was sent")
+    }
+  }
+
+  with_tool(() => {
+    write_file("a.csv", header + engine_rows.join(""))
+    write_file("b.csv", header + other_rows.join(""))
+    for files in ["a.csv b.csv", "b.csv a.csv"] {
+      expect verdict_rows(run_command(files).stdout) == expected
+    }
+  })
+}
+
+fn verdict_rows(output: Str) -> List<Text> {
+  rows = output.split_text("\n\n").get(1) else panic("the verdicts follow the target")
+  rows.lines()[1..].map(line => line.words().list().join(" "))
+}
