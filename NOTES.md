@@ -1,8 +1,9 @@
 # Notes
 
 ## Open questions about the spec
-- **Should a district that was never sent an engine be listed?** Here it isn't, so one that only
-  quints serve is missing without `--engine quint`. The alternative is a row with no verdict.
+- **Does a header that's repeated inside a file name a district?** Exports that are joined end to end
+  have one. It's read as another unit's row, so a district called `district` is listed, with no
+  engine sent. The alternative is to skip it. Exports that are given as separate files are fine.
 - **Should an absurd distance be refused?** Here it counts. One placeholder of 9999 km among 3,000
   trips flattens every line. The alternative is a limit that the department sets.
 
@@ -16,6 +17,7 @@
    when enough were on time.
 6. A higher percentile is never reported as quicker than a lower one.
 7. The same trips and options give the same report, whatever the order of the rows and files.
+8. Every district that the logs name is in the table of verdicts exactly once.
 
 ## Other rules
 - A verdict comes from the district's own trips and never from a line, since a line gives the
@@ -49,7 +51,8 @@
   except for percentiles below the target's, which round down.
 - An engine's row that can't be read stops the run, with its file and line. So does an incident
   whose engines' rows name two districts, a distance over 20,000, and, without `--zone`, a mix of
-  times with and without offsets. The cells of other units' rows aren't checked.
+  times with and without offsets. The cells of other units' rows aren't checked, and a blank
+  district there is ignored.
 - Names of columns and unit types ignore case. Names of incidents, districts and units don't.
 - Spaces of any kind around a cell are ignored, and so are blank rows.
 - With `--zone`, a time in the hour that repeats is read so as to make its own row's trip shortest.

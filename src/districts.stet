@@ -74,14 +74,18 @@ spec fn trips_in(name: Str, incidents: [Incident]) -> [Trip] {
     .filter_map(incident => if incident.outcome is :trip(trip) { trip } else { none })
 }
 
-// Returns the districts in order of name.
-pub fn judge_all(incidents: [Incident], standard: Standard) -> List<District> {
+// Returns the districts in order of name. Those in `others` are listed even with no incident.
+pub fn judge_all(incidents: [Incident], others: Set<Text>, standard: Standard) -> List<District> {
   // Each district is listed exactly once.
   claim every incident in incidents {
     any district in result { district.name == incident.district }
   }
 
-  claim every district in result { district.incident_count > 0 }
+  claim every name in others {
+    any district in result { district.name == name }
+  }
+
+  claim every district in result { district.incident_count > 0 or others.has(district.name) }
   claim every j in 0..result.size {
     every i in 0..j { result[i].name < result[j].name }
   }
@@ -94,14 +98,34 @@ pub fn judge_all(incidents: [Incident], standard: Standard) -> List<District> {
   }
 
   var districts = List<District>()
-  for name, own in incidents.group_by(incident => incident.district) {
+  for name, own in by_district(incidents, others) {
     trips = logs.trips_of(own)
     finding = judge(trips.map(trip => trip.seconds), standard)
     districts.push(District { name, incident_count: own.size, trips, finding })
   }
 
+  prove every j in 0..districts.size {
+    every i in 0..j { districts[i].name != districts[j].name }
+  }
+
   districts.sort_by(district => district.name[..])
   districts
+}
+
+fn by_district(incidents: [Incident], others: Set<Text>) -> Map<Text, List<Incident>> {
+  claim every incident in incidents { result.has(incident.district) }
+  claim every name in others { result.has(name) }
+  claim every name, own in result {
+    own == incidents.filter(incident => incident.district == name)
+      and (own.size > 0 or others.has(name))
+  }
+
+  var by_name = incidents.group_by(incident => incident.district)
+  for name in others {
+    if not by_name.has(name) { by_name[name] = [] }
+  }
+
+  by_name
 }
 
 spec fn reached(name: Str, incidents: [Incident]) -> Int {
@@ -124,8 +148,8 @@ spec fn is_fair(district: District, incidents: [Incident], standard: Standard) -
 
 // Counted straight from the incidents, a small district is never judged, a slow one is never
 // passed, and a quick one is never failed.
-pub proof fn every_verdict_is_fair(incidents: [Incident], standard: Standard) {
-  claim every district in judge_all(incidents, standard) {
+pub proof fn every_verdict_is_fair(incidents: [Incident], others: Set<Text>, standard: Standard) {
+  claim every district in judge_all(incidents, others, standard) {
     is_fair(district, incidents, standard)
   } by {
     counts_agree(district.name, incidents, standard.seconds)

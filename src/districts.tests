@@ -41,7 +41,7 @@ test "each district is judged on its own trips, and incidents with no trip don't
     + incidents_in("Hills", times(49, 0))
     + [canceled]
     + incidents_in("East", times(0, 60))
-  summary = judge_all(incidents, usual)
+  summary = judge_all(incidents, Set(), usual)
     .map(it => (it.name, it.incident_count, it.trips.size, it.finding?.verdict))
   expect summary == [("East", 60, 60, :misses), ("Hills", 50, 49, none), ("West", 60, 60, :meets)]
 }
@@ -49,7 +49,7 @@ test "each district is judged on its own trips, and incidents with no trip don't
 test "the quickest and the slowest trips count toward a verdict" {
   slow = each(3600, 86_401, trips.longest_seconds)
   incidents = incidents_in("West", List.filled(35, 0) + List.filled(15, slow))
-  finding = judge_all(incidents, usual)[0].finding else panic("there are 50")
+  finding = judge_all(incidents, Set(), usual)[0].finding else panic("there are 50")
   expect finding.times == [0, slow, slow] and finding.verdict == :misses
 }
 

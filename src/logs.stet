@@ -43,6 +43,7 @@ pub type Dispatches {
   local: zone.Zone?,
   responses: Map<Text, Response> = Map(),
   pub readonly other_units: Map<Text, Int> = Map(),  // the rows that were passed over, by type
+  pub readonly other_districts: Set<Text> = Set(),   // the districts that those rows name
   has_offsets: Bool? = none,
 }
 
@@ -103,8 +104,21 @@ fn Dispatches.add_row(edit self, row: Row) {
     id == row.incident or @responses.get(id) == (old @responses).get(id)
   }
 
+  // Another unit's row can't stop the run, and any district that it names is kept.
+  spec is_other = not (old @engine_types).has(unicode.name_key(row.unit_type))
+  claim if is_other { succeeds }
+  claim every name: Text {
+    @other_districts.has(name)
+      == ((old @other_districts).has(name)
+        or (is_other and name == row.district and not name.is_empty()))
+  }
+
   unit_type = unicode.name_key(row.unit_type)
-  if not @engine_types.has(unit_type) { return @other_units.increment(unit_type) }
+  if not @engine_types.has(unit_type) {
+    if not row.district.is_empty() { @other_districts.add(row.district) }
+    return @other_units.increment(unit_type)
+  }
+
   if row.incident.is_empty() { fail BadRow { message: "incident is blank" } }
   if row.district.is_empty() { fail BadRow { message: "district is blank" } }
 

@@ -82,9 +82,9 @@ fn read_logs(options: Options) -> Dispatches {
 }
 
 fn run(options: Options) {
-  // Every incident that was read goes into the report, or into the list.
-  claim before report.write(shown, _, _) {
-    last read_logs(_) returned all and shown == all.incidents()
+  // Every incident that was read goes into the report, with every district, or into the list.
+  claim before report.write(shown, _, named, _) {
+    last read_logs(_) returned all and shown == all.incidents() and named == all.other_districts
   }
 
   claim before listing.to_csv(shown) { last read_logs(_) returned all and shown == all.incidents() }
@@ -94,7 +94,12 @@ fn run(options: Options) {
   output = if options.trips {
     listing.to_csv(incidents)
   } else {
-    report.write(incidents, dispatches.other_units, options.report_settings())
+    report.write(
+      incidents,
+      dispatches.other_units,
+      dispatches.other_districts,
+      options.report_settings(),
+    )
   }
 
   io.with_stdout(add => add(output)) catch e {

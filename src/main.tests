@@ -206,7 +206,12 @@ test "every option reaches the report, and so does every default" with scenarios
   dispatches.add_file(log)
   day = Day.read(hours) else panic("they're hours")
   settings = report.Settings { standard, day, distance_unit }
-  stdout = report.write(dispatches.incidents(), dispatches.other_units, settings)
+  stdout = report.write(
+    dispatches.incidents(),
+    dispatches.other_units,
+    dispatches.other_districts,
+    settings,
+  )
   expect stdout.contains("Fitted lines")
   with_tool(() => expect run_command("- {options}", input: log) == CommandResult { stdout })
 }

@@ -12,10 +12,16 @@ import ./uncertainty { Estimate }
 
 pub data Settings { standard: Standard, day: Day, distance_unit: Text }
 
-pub fn write(incidents: [Incident], other_units: Map<Text, Int>, settings: Settings) -> Text {
+pub fn write(
+  incidents: [Incident],
+  other_units: Map<Text, Int>,
+  other_districts: Set<Text>,
+  settings: Settings,
+) -> Text {
   // The verdicts that are laid out are those of all the incidents, by the chosen standard.
   claim before verdicts(shown, shown_standard) {
-    shown_standard == settings.standard and shown == districts.judge_all(incidents, shown_standard)
+    shown_standard == settings.standard
+      and shown == districts.judge_all(incidents, other_districts, shown_standard)
   }
 
   // The department's lines are those of all the trips.
@@ -25,7 +31,7 @@ pub fn write(incidents: [Incident], other_units: Map<Text, Int>, settings: Setti
   }
 
   standard = settings.standard
-  judged = districts.judge_all(incidents, standard)
+  judged = districts.judge_all(incidents, other_districts, standard)
   regression = {
     fitted = model.fit(logs.trips_of(incidents), settings.day, standard)
     [lines(fitted, settings), reaches(fitted, judged, settings)].join("\n")
@@ -62,7 +68,12 @@ fn verdict_row(district: District, standard: Standard) -> List<Text> {
   var row: List<Text> = [district.name, district.incident_count.with_commas(), count.with_commas()]
   finding = district.finding else {
     row.grow_by(standard.percents().size + 2, "-")
-    row.push("no verdict: under {standard.fewest_incidents().with_noun("trip", "trips")}")
+    if district.incident_count == 0 {
+      row.push("no verdict: no engine was sent")
+    } else {
+      row.push("no verdict: under {standard.fewest_incidents().with_noun("trip", "trips")}")
+    }
+
     return row
   }
 

@@ -96,7 +96,7 @@ fn model_verdict_row(name: Str, incidents: [Incident], choices: Choices) -> Text
 
 fn check_verdicts(seed: Int, choices: Choices) {
   incidents = town(seed)
-  report = write(incidents, Map(), choices.settings())
+  report = write(incidents, Map(), Set(), choices.settings())
   rows = table_after("Target:", report)
   expect rows[0].contains(" time {choices.percents().map(it => ordinal(it)).join(" ")} ")
   expect rows[1..] == names.map(name => model_verdict_row(name, incidents, choices))
@@ -164,7 +164,7 @@ fn model_reach_rows(name: Str, own: [Trip], settings: Settings) -> List<Text> {
 
 fn check_lines(seed: Int, choices: Choices) {
   (incidents, settings) = (town(seed), choices.settings())
-  report = write(incidents, Map(), settings)
+  report = write(incidents, Map(), Set(), settings)
   whole = model.fit(trips_from(incidents), settings.day, settings.standard)
   expect report.contains(", up to {figures.distance(whole.farthest)} km\n")
   expect table_after("Fitted lines", report).filter(row => not row.contains("has too few"))
@@ -205,7 +205,9 @@ test "each period that has no line is named" {
     it.outcome is :trip(trip) and settings.day.period_at(trip.hour) != thin
   })
 
-  expect write(incidents, Map(), settings).lines().filter(line => line.contains("has too few"))
+  expect write(incidents, Map(), Set(), settings)
+      .lines()
+      .filter(line => line.contains("has too few"))
     == ["{period_names[thin]} has too few trips with a distance for a line."]
 }
 
@@ -242,8 +244,12 @@ test "however few trips a line rests on, a printed 95% interval seldom misses th
   settings = Settings { standard, day: Day.usual(), distance_unit: "km" }
   var rng = random.new(1), slope_misses = 0, base_misses = 0
   for _ in 0..30 {
-    report =
-      write(sampled(List.filled(near, 2000) + List.filled(far, 2500), edit rng), Map(), settings)
+    report = write(
+      sampled(List.filled(near, 2000) + List.filled(far, 2500), edit rng),
+      Map(),
+      Set(),
+      settings,
+    )
     if last_interval(report, "Seconds") is some((low, high)) {
       slope_misses += Int(not (low <= 600 <= high))
     }
