@@ -318,6 +318,49 @@ test "a line has no interval where its trips are too few for its percentile" wit
   })
 }
 
+// There are this many trips at 1 km, at 2 km and so on. Each takes 30 seconds, and 60 for each km.
+fn steady_log(counts: [Int]) -> Text {
+  var log = copy header
+  for i, count in counts {
+    km = i + 1
+    for n in 0..count { log.add(row("{km}-{n}", "North", 30 + 60 * km, 11, "{km}")) }
+  }
+
+  log
+}
+
+test "a placeholder distance counts toward the verdict, but doesn't flatten the lines"
+    with scenarios {
+  log = steady_log([25, 25, 25, 25]) + row("X", "North", 150, 11, "9999")
+  stdout = """
+    Target: 90% of calls reached within 4:00 of travel
+
+    District  Incidents  Trips  On time  50th  90th  95th  90th, 95% interval  Verdict
+    North           101    101    75.2%  2:30  4:30  4:30        4:30 to 4:30  misses
+
+    Fitted lines, with 95% intervals: time = base + seconds per km x distance, up to 4 km
+
+                       Trips                 50th                 90th                 95th
+    Seconds per km       100  60.0 (60.0 to 60.0)  60.0 (60.0 to 60.0)  60.0 (60.0 to 60.0)
+    Base, 10:00-16:00    100  0:30 (0:30 to 0:30)  0:30 (0:30 to 0:30)  0:30 (0:30 to 0:30)
+    06:00-10:00 has too few trips with a distance for a line.
+    16:00-20:00 has too few trips with a distance for a line.
+    20:00-06:00 has too few trips with a distance for a line.
+
+    Reach: how far an engine gets within 4:00, by each district's own 90th percentile line
+
+    District       Seconds per km  Period       Trips                 Base            Reach, km
+    (all)     60.0 (60.0 to 60.0)  10:00-16:00    100  0:30 (0:30 to 0:30)  3.50 (3.50 to 3.50)
+    North     60.0 (60.0 to 60.0)  10:00-16:00    100  0:30 (0:30 to 0:30)  3.50 (3.50 to 3.50)
+
+    101 incidents with an engine sent gave 101 trips.
+    Trips over 50 km count for their district, but not for the lines: 1.
+    Intervals use 1,000 resamples, with seed 1.
+
+    """
+  with_tool(() => expect run_command("-", input: log) == CommandResult { stdout })
+}
+
 test "districts are judged even if no line can be fitted" with scenarios {
   with_tool(() => {
     output = run_command("town.csv").stdout
