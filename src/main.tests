@@ -1,6 +1,8 @@
 // These tests run the real main on a simulated machine.
 import random
 import server/scenarios { CommandResult, run_command, start_command, write_file }
+import ./figures
+import ./trips
 
 const header = "incident,district,unit,unit_type,en_route,arrived,canceled,distance\n"
 
@@ -359,6 +361,28 @@ test "a placeholder distance counts toward the verdict, but doesn't flatten the 
 
     """
   with_tool(() => expect run_command("-", input: log) == CommandResult { stdout })
+}
+
+type Excess = Int where 1 <= it <= 19_950_000  // in thousandths, over the limit
+
+test "a trip that's over the limit gives the verdicts, lines and reach of one with no distance" (
+  strays: List<(Bool, u16, trips.Hour, Excess)>,
+) with scenarios {
+  set_time_limit(120s)
+  var far = steady_log([20, 20, 20])
+  var blank = copy far
+  for n, (is_north, seconds, hour, excess) in strays {
+    district = if is_north { "North" } else { "South" }
+    far.add(row("X{n}", district, seconds, hour, figures.distance(50_000 + excess)))
+    blank.add(row("X{n}", district, seconds, hour))
+  }
+
+  with_tool(() => {
+    stdout = run_command("- --resamples 100", input: blank).stdout
+      .replace("Trips with no distance", "Trips over 50 km")
+    expect stdout.contains("Fitted lines")
+    expect run_command("- --resamples 100", input: far) == CommandResult { stdout }
+  })
 }
 
 test "districts are judged even if no line can be fitted" with scenarios {
