@@ -4,8 +4,6 @@
 - **Does a header that's repeated inside a file name a district?** Exports that are joined end to end
   have one. It's read as another unit's row, so a district called `district` is listed, with no
   engine sent. The alternative is to skip it. Exports that are given as separate files are fine.
-- **Should an absurd distance be refused?** Here it counts. One placeholder of 9999 km among 3,000
-  trips flattens every line. The alternative is a limit that the department sets.
 
 ## Rules that must always hold
 1. An incident counts at most once, as the trip of the first engine to arrive.
@@ -18,6 +16,7 @@
 6. A higher percentile is never reported as quicker than a lower one.
 7. The same trips and options give the same report, whatever the order of the rows and files.
 8. Every district that the logs name is in the table of verdicts exactly once.
+9. The limit on distance never changes the table of verdicts.
 
 ## Other rules
 - A verdict comes from the district's own trips and never from a line, since a line gives the
@@ -38,6 +37,7 @@
 - Times are read to the microsecond, and any further digits are dropped.
 - A trip's time of day is when it went en route.
 - A trip with no distance counts toward its district's verdict, but not toward any line.
+- Distances are rounded to the thousandth as they're read, so 50.0004 is within a limit of 50.
 - A percentile is one of the trips' own times, and never a blend of two.
 - The minimum number of incidents is raised if fewer couldn't bound the percentile: to 36 for the
   90th at 95% confidence.

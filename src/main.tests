@@ -2,7 +2,6 @@
 import random
 import server/scenarios { CommandResult, run_command, start_command, write_file }
 import ./figures
-import ./trips
 
 const header = "incident,district,unit,unit_type,en_route,arrived,canceled,distance\n"
 
@@ -201,13 +200,16 @@ test "every option reaches the report, and so does every default" with scenarios
 
   all_options = "--percentile 75 --target 150 --also 99 --also 20 --also 60 --also 40 "
     + "--min-incidents 30 --resamples 110 --confidence 70 --seed -3 --periods 3,8,13,17,22 --miles"
-  (options, standard, hours, distance_unit) =
-    each(("", Standard {}, "6,10,16,20", "km"), (all_options[..], chosen, "3,8,13,17,22", "mi"))
+    + " --max-distance 3"
+  (options, standard, hours, distance_unit, max_distance) = each(
+    ("", Standard {}, "6,10,16,20", "km", 50),
+    (all_options[..], chosen, "3,8,13,17,22", "mi", 3),
+  )
   log = header + busy_rows(1).join("")
   var dispatches = Dispatches.new(["engine"])
   dispatches.add_file(log)
   day = Day.read(hours) else panic("they're hours")
-  settings = report.Settings { standard, day, distance_unit }
+  settings = report.Settings { standard, day, distance_unit, max_distance }
   stdout = report.write(
     dispatches.incidents(),
     dispatches.other_units,
@@ -361,6 +363,53 @@ test "a placeholder distance counts toward the verdict, but doesn't flatten the 
 
     """
   with_tool(() => expect run_command("-", input: log) == CommandResult { stdout })
+}
+
+test "--max-distance keeps trips at the limit, and counts those over it apart" with scenarios {
+  log = steady_log([25, 25, 25, 25])
+  strays = row("X", "North", 900, 11, "4.001")
+    + row("Y", "North", 100, 11, "35.4")
+    + row("Z", "North", 120, 11)
+  ending = """
+    103 incidents with an engine sent gave 103 trips.
+    Trips with no distance count for their district, but not for the lines: 1.
+    Trips over 4 mi count for their district, but not for the lines: 2.
+    Intervals use 1,000 resamples, with seed 1.
+
+    """
+  with_tool(() => {
+    output = run_command("- --miles --max-distance 4", input: log + strays).stdout
+    expect verdict_rows(output) == ["North 103 103 74.7% 2:30 4:30 4:30 4:30 to 4:30 misses"]
+    expect line_of(output, "Fitted lines").ends_with("up to 4 mi")
+    expect line_of(output, "Seconds") == "Seconds per mi 100" + " 60.0 (60.0 to 60.0)".repeat(3)
+    expect output.count("100  0:30 (0:30 to 0:30)  3.50 (3.50 to 3.50)\n") == 2
+    expect output.ends_with(ending)
+  })
+}
+
+test "--trips shows distances over the limit" with scenarios {
+  log = header + row("1", "North", 150, 11, "9999") + row("2", "North", 900, 11, "4.001")
+  with_tool(() => {
+    expect run_command("- --trips --max-distance 4", input: log).stdout
+      .ends_with("left_out\n1,North,E1,11,9999,150,\n2,North,E1,11,4.001,900,\n")
+  })
+}
+
+test "the limit is a whole number from 1 to 20000, and is printed as plain digits" with scenarios {
+  log = header + row("1", "North", 150, 11, "20000")
+  with_tool(() => {
+    for limit in [1, 19_999, 20_000] {
+      ran = run_command("- --max-distance {limit}", input: log)
+      expect ran.exit_code == 0
+      expect ran.stdout.contains("Trips over {limit} km") == (limit < 20_000)
+    }
+
+    for bad in ["0", "-1", "20001", "4.5", "far"] {
+      refused = run_command("small.csv --max-distance {bad}")
+      expect refused.exit_code == 2 and refused.stdout == ""
+      expect refused.stderr.contains("max-distance")
+    }
+  })
 }
 
 type Excess = Int where 1 <= it <= 19_950_000  // in thousandths, over the limit

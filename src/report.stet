@@ -7,10 +7,11 @@ import ./figures { minutes, ordinal, share }
 import ./logs { Incident }
 import ./model { Model }
 import ./standards { Standard }
-import ./trips { Distance, Gap }
+import ./trips { Distance, Gap, MaxDistance, Trip }
 import ./uncertainty { Estimate }
 
-pub data Settings { standard: Standard, day: Day, distance_unit: Text }
+// The limit on distance isn't part of the standard, so that it can't reach a verdict.
+pub data Settings { standard: Standard, day: Day, distance_unit: Text, max_distance: MaxDistance }
 
 pub fn write(
   incidents: [Incident],
@@ -24,22 +25,35 @@ pub fn write(
       and shown == districts.judge_all(incidents, other_districts, shown_standard)
   }
 
-  // The department's lines are those of all the trips.
+  // The department's lines are those of all the trips within the limit.
   claim before lines(shown, _) {
-    model.fit(logs.trips_of(incidents), settings.day, settings.standard) returns whole
-      and shown == whole
+    spec kept = within_limit(logs.trips_of(incidents), settings.max_distance)
+    model.fit(kept, settings.day, settings.standard) returns whole and shown == whole
+  }
+
+  // No line, the department's or a district's, is fitted to a distance over the limit.
+  claim before model.fit(given, _, _) {
+    every trip in given { (trip.distance else 0) <= settings.max_distance * 1000 }
   }
 
   standard = settings.standard
   judged = districts.judge_all(incidents, other_districts, standard)
   regression = {
-    fitted = model.fit(logs.trips_of(incidents), settings.day, standard)
+    kept = within_limit(logs.trips_of(incidents), settings.max_distance)
+    fitted = model.fit(kept, settings.day, standard)
     [lines(fitted, settings), reaches(fitted, judged, settings)].join("\n")
   } catch e {
     "No lines were fitted, as {e.reason}.\n"
   }
 
-  [verdicts(judged, standard), regression, accounting(incidents, other_units, standard)].join("\n")
+  [verdicts(judged, standard), regression, accounting(incidents, other_units, settings)].join("\n")
+}
+
+fn within_limit(all_trips: [Trip], limit: MaxDistance) -> List<Trip> {
+  // A trip at exactly the limit is kept, and so is every nearer one, however slow.
+  claim result == all_trips.filter(trip => (trip.distance else 0) <= limit * 1000)
+
+  all_trips.filter(trip => not trip.is_beyond(limit))
 }
 
 // Lays out a table whose first column, and any in `words`, hold words. The others hold numbers.
@@ -145,7 +159,8 @@ fn reaches(whole: Model, judged: [District], settings: Settings) -> Text {
   var notes = ""
   alone = Standard { ..standard, other_percents: [] }
   for district in judged {
-    own = model.fit(district.trips, settings.day, alone) catch e {
+    kept = within_limit(district.trips, settings.max_distance)
+    own = model.fit(kept, settings.day, alone) catch e {
       notes.add("{printf.replace_control_chars(district.name)} has no line, as {e.reason}.\n")
       continue
     }
@@ -179,7 +194,7 @@ fn reach_text(reach: Distance, farthest: Distance) -> Text {
 }
 
 // Says what was left out, so that nothing goes missing unnoticed.
-fn accounting(incidents: [Incident], other_units: Map<Text, Int>, standard: Standard) -> Text {
+fn accounting(incidents: [Incident], other_units: Map<Text, Int>, settings: Settings) -> Text {
   all_trips = logs.trips_of(incidents)
   var text = "{incidents.size.with_noun("incident", "incidents")} with an engine sent gave "
     + "{all_trips.size.with_noun("trip", "trips")}.\n"
@@ -196,6 +211,12 @@ fn accounting(incidents: [Incident], other_units: Map<Text, Int>, standard: Stan
     text.add("{unmeasured.with_commas()}.\n")
   }
 
+  beyond = all_trips.count(trip => trip.is_beyond(settings.max_distance))
+  if beyond > 0 {
+    text.add("Trips over {settings.max_distance} {settings.distance_unit} ")
+    text.add("count for their district, but not for the lines: {beyond.with_commas()}.\n")
+  }
+
   if not other_units.is_empty() {
     kinds = other_units.keys().sorted().map(kind => {
       "\"{printf.replace_control_chars(kind)}\" ({other_units[kind].with_commas()})"
@@ -204,7 +225,7 @@ fn accounting(incidents: [Incident], other_units: Map<Text, Int>, standard: Stan
     text.add("Rows for other types of unit were passed over: {kinds.join(", ")}.\n")
   }
 
-  resampling = standard.resampling
+  resampling = settings.standard.resampling
   text
     + "Intervals use {resampling.resamples.with_commas()} resamples, with seed {resampling.seed}.\n"
 }

@@ -57,7 +57,7 @@ fn Choices.settings(self) -> Settings {
     resampling: Resampling { resamples: 120, confidence: @confidence, seed: @seed },
   }
 
-  Settings { standard, day: Day.usual(), distance_unit: "km" }
+  Settings { standard, day: Day.usual(), distance_unit: "km", max_distance: 50 }
 }
 
 fn Choices.percents(self) -> List<Percent> { Set.of(@others + [@percent]).keys().sorted() }
@@ -241,7 +241,7 @@ test "however few trips a line rests on, a printed 95% interval seldom misses th
   (near, far) = each((80, 1), (80, 2), (80, 4), (80, 8), (80, 40), (40, 40))
   percent = each(90, 95, 99)
   standard = Standard { other_percents: [percent], resampling: Resampling { resamples: 100 } }
-  settings = Settings { standard, day: Day.usual(), distance_unit: "km" }
+  settings = Settings { standard, day: Day.usual(), distance_unit: "km", max_distance: 50 }
   var rng = random.new(1), slope_misses = 0, base_misses = 0
   for _ in 0..30 {
     report = write(

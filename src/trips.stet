@@ -8,6 +8,9 @@ pub type Seconds = Int where 0 <= it <= longest_seconds
 // In thousandths of the log's unit. No two places on Earth are much over 20,000 km apart.
 pub type Distance = Int where 0 <= it <= 20_000_000
 
+// In whole units. A distance over this is taken to be a placeholder.
+pub type MaxDistance = Int where 1 <= it <= 20_000
+
 pub type Hour = Int where 0 <= it <= 23
 
 pub data Departure { at: Moment, hour: Hour }  // The hour is by the local clock.
@@ -30,6 +33,10 @@ pub data Run {
 }
 
 pub data Trip { unit: Text, seconds: Seconds, hour: Hour, distance: Distance? }
+
+pub fn Trip.is_beyond(self, limit: MaxDistance) -> Bool {
+  @distance is some(distance) and distance > limit * 1000
+}
 
 // Why an incident has no trip.
 pub table Gap | reason: Str {
