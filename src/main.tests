@@ -333,6 +333,22 @@ fn steady_log(counts: [Int]) -> Text {
   log
 }
 
+test "a base has no interval if too few trips are away from the median distance" with scenarios {
+  // The 95th percentile needs 72 trips. The period always has that many, but those at 2 km may not.
+  (near, far, slope, base) = each(
+    (60, 40, "too few trips", "too few trips"),
+    (80, 71, "too few trips", "too few trips"),
+    (80, 72, "60.0 to 60.0", "0:30 to 0:30"),
+  )
+  with_tool(() => {
+    output = run_command("-", input: steady_log([near, far])).stdout
+    expect line_of(output, "Seconds")
+      == "Seconds per km {near + far} {"60.0 (60.0 to 60.0) ".repeat(2)}60.0 ({slope})"
+    expect line_of(output, "Base")
+      == "Base, 10:00-16:00 {near + far} {"0:30 (0:30 to 0:30) ".repeat(2)}0:30 ({base})"
+  })
+}
+
 test "a placeholder distance counts toward the verdict, but doesn't flatten the lines"
     with scenarios {
   log = steady_log([25, 25, 25, 25]) + row("X", "North", 150, 11, "9999")
