@@ -41,6 +41,15 @@ pub fn share(runs: [Run]) -> List<Run> {
 }
 
 fn reread(run: Run) -> Run? {
+  // It's the same engine, with all the times of its other reading.
+  claim (result is none) == (run.other_reading is none or run.departure is none)
+  claim if result is some(moved) and run.other_reading is some(times) {
+    moved.unit == run.unit
+      and moved.departure?.at == times.left
+      and moved.arrived == times.arrived
+      and moved.cancellation == times.cancellation
+  }
+
   other = try run.other_reading
   departure = Departure { ..try run.departure, at: other.left }
   Run { ..run, departure, arrived: other.arrived, cancellation: other.cancellation }
