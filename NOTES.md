@@ -1,8 +1,8 @@
 # Notes
 
 ## Open questions about the spec
-- **Does a header that's repeated inside a file name a district?** Exports that are joined end to end
-  have one. It's read as another unit's row, so a district called `district` is listed, with no
+- **Does a header that's repeated inside a file name a district?** Exports that are joined end to
+  end have one. It's read as another unit's row, so a district called `district` is listed, with no
   engine sent. The alternative is to skip it. Exports that are given as separate files are fine.
 
 ## Rules that must always hold

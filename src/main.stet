@@ -17,18 +17,17 @@ import ./uncertainty { Confidence, Resamples, Resampling }
 // unit_type, en_route, arrived, canceled and distance.
 data Options {
   files: Files,
-  target: Positive = 240,          // the travel time to meet
-  percentile: Percent = 90,        // the percentage of calls that have to meet it
-  also: List<Percent> = [50, 95],  // another percentile to report, in place of 50 and 95
-  min_incidents: Positive = 50,    // the fewest incidents with a trip that get a verdict
-  confidence: Confidence = 95,     // how sure the intervals are, in percent
-  resamples: Resamples = 1000,     // how many times to resample the incidents
-  seed: Int = 1,                   // where the random numbers start
-  periods: Day = Day.usual(),      // the hours at which the periods of the day begin
-  zone: Text?,                     // the department's time zone, such as America/Chicago
-  miles: Bool,                     // the distances are in miles, and not kilometers
-  // the longest distance that counts for the lines, in the log's unit
-  max_distance: MaxDistance = 50,
+  target: Positive = 240,           // the travel time to meet
+  percentile: Percent = 90,         // the percentage of calls that have to meet it
+  also: List<Percent> = [50, 95],   // another percentile to report, in place of 50 and 95
+  min_incidents: Positive = 50,     // the fewest incidents with a trip that get a verdict
+  confidence: Confidence = 95,      // how sure the intervals are, in percent
+  resamples: Resamples = 1000,      // how many times to resample the incidents
+  seed: Int = 1,                    // where the random numbers start
+  periods: Day = Day.usual(),       // the hours at which the periods of the day begin
+  zone: Text?,                      // the department's time zone, such as America/Chicago
+  miles: Bool,                      // the distances are in miles, and not kilometers
+  max_distance: MaxDistance = 50,   // the longest distance that the lines use, in the log's unit
   engine: List<Text> = ["engine"],  // a unit_type that counts as an engine, in place of "engine"
   trips: Bool,                      // list each incident's trip as CSV, in place of the report
 }
