@@ -1,9 +1,7 @@
 # Notes
 
 ## Open questions about the spec
-- **Does a header that's repeated inside a file name a district?** Exports that are joined end to
-  end have one. It's read as another unit's row, so a district called `district` is listed, with no
-  engine sent. The alternative is to skip it. Exports that are given as separate files are fine.
+None.
 
 ## Rules that must always hold
 1. An incident counts at most once, as the trip of the first engine to arrive.
@@ -14,9 +12,14 @@
 5. A district is never said to meet the target when too many of its trips were late, or to miss it
    when enough were on time.
 6. A higher percentile is never reported as quicker than a lower one.
-7. The same trips and options give the same report, whatever the order of the rows and files.
-8. Every district that the logs name is in the table of verdicts exactly once.
+7. The same incidents and options give the same report, whatever the order of the rows and files.
+8. Every district that the logs name is in each table of verdicts exactly once, whatever the dates.
 9. The limit on distance never changes the table of verdicts.
+10. Every incident is in exactly one place: kept (on one side, if comparing), outside the dates, or
+    undated. The dates never change its trip.
+11. Each side's table of verdicts is exactly the report's for those dates.
+12. A district is never called faster or slower unless both sides have a verdict and its percentile
+    moved that way.
 
 ## Other rules
 - A verdict comes from the district's own trips and never from a line, since a line gives the
@@ -57,3 +60,10 @@
 - Spaces of any kind around a cell are ignored, and so are blank rows.
 - With `--zone`, a time in the hour that repeats is read so as to make its own row's trip shortest.
   A row that then fits in either hour is put where its incident's engines set out closest together.
+- A row that repeats its own file's header is skipped, whatever its case, its quotes or a byte order
+  mark. It names no district, and isn't counted.
+- A time's day goes by the same clock as its hour. So 24:00 is on the next day, and a time that the
+  clocks skip is on the day that it's moved forward to.
+- Rows of incidents that the dates leave out are still checked, and so can stop the run. Other
+  units' rows are counted whatever their dates.
+- `--compare` has to be after `--from`, and no later than `--to`. A side may have no incidents.
