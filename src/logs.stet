@@ -52,6 +52,44 @@ pub fn Dispatches.new(engine_types: [Text], take local: zone.Zone? = none) -> Di
 }
 
 pub fn Dispatches.add_file(edit self, text: Str) {
+  var start = 0
+  for end in quoted_headers(text) + [text.size] {
+    @add_export(text[start..end]) catch e {
+      fail BadLog { ..e, line: text[..start].count("\n") + e.line }
+    }
+
+    start = end
+  }
+}
+
+const byte_order_mark = "\u{feff}"
+
+// Finds where the header is repeated with a quote after its byte order mark. The CSV reader only
+// allows that at the start of a text, so each of those exports needs a reader of its own.
+fn quoted_headers(text: Str) -> List<Size> {
+  var found = List<Size>(), at: Size = 0
+  names = first_row(text).map(name => unicode.name_key(name))
+  while text[at..].find_bytes("\n{byte_order_mark}\"") is some(offset) {
+    at += offset + 1
+    if is_header(first_row(text[at..]), names) { found.push(at) }
+  }
+
+  found
+}
+
+// A row that can't be read is no header. It's refused later, in its turn.
+fn first_row(text: Str) -> List<Text> {
+  var reader = csv.reader(text, ',')
+  if (reader.next() catch _ { false }) { reader.row } else { [] }
+}
+
+fn is_header(cells: [Text], names: [Text]) -> Bool {
+  cells.size == names.size and every i, cell in cells {
+    unicode.name_key(cell.trim_prefix(byte_order_mark)) == names[i]
+  }
+}
+
+fn Dispatches.add_export(edit self, text: Str) {
   var reader = csv.reader(text, ',')
   {
     names: List<Text> = if reader.next() {
@@ -63,6 +101,7 @@ pub fn Dispatches.add_file(edit self, text: Str) {
     places = columns.map(column => find_column(column, names))
     while reader.next() {
       if reader.row.all(cell => unicode.trim(cell).is_empty()) { continue }
+      if is_header(reader.row, names) { continue }
       if reader.row.size != names.size {
         fail BadRow { message: "a row has a different number of cells than the header" }
       }

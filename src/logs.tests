@@ -244,6 +244,37 @@ test "an incident counts once, though its rows are repeated and in several files
   expect load([second, first, first]).incidents().map(it => it.outcome) == [trip(210, 23, 2000)]
 }
 
+fn quoted(line: Str) -> Text { "\"{line.trim().replace(",", "\",\"")}\"\r\n" }
+
+test "a row that repeats its file's header is skipped, however it's written" {
+  plain = "{each("", "Note,")}{header}"
+  start = if plain == header { "" } else { "smoke," }
+  mark = each("", "\u{feff}")
+  again = mark + each(plain, plain.upper_ascii(), plain.replace(",", " , "), quoted(plain))
+  rows = ["1", "2", "3"].map(id => "{start}{id},North,E1,engine,{times},,2\n")
+  joined = load([each(plain, again) + rows.join(again) + again + again.trim_end()])
+  expect joined.incidents() == load([plain + rows.join("")]).incidents()
+  expect joined.incidents().size == 3
+  expect joined.other_units.is_empty() and joined.other_districts.is_empty()
+}
+
+test "a row that differs from its file's header in any cell isn't skipped" {
+  var cells: List<Text> = "{header.trim()},note".split(',').map(cell => "{cell}")
+  cells[each(0..9)] = "other"
+  dispatches = load(["{header.trim()},note\n{cells.join(",")}\n"])
+  expect dispatches.other_units.values() == [1] and dispatches.other_districts.size == 1
+}
+
+test "a repeated header hides no mistake, and doesn't change its line" {
+  again = "\u{feff}{each(header, quoted(header))}"
+  start = "{header}{again}\n1,North,\"E\n1\",engine,{times},,2\n{again}"
+  expect complaint("{start}2,,E1,engine,,,,") == "7: district is blank"
+  expect complaint("{start}{header.trim()},note")
+    == "7: a row has a different number of cells than the header"
+  expect complaint("{start}\u{feff}\"2\",North,E1,engine,,,,")
+    == "7: an unquoted cell contains a quote"
+}
+
 test "a unit that isn't an engine is passed over, though it arrives first" {
   medic = "1,North,M1,Medic,2026-03-01 23:58,2026-03-01 23:59,,1\n"
   dispatches = load(["{header}{medic}1,North,E1,engine,{times},,2\n2,,M2,medic,?,?,?,?\n"])
