@@ -1,5 +1,6 @@
 // Reads dispatch logs, and gathers their rows into incidents.
 import csv
+import time { Date }
 import unicode
 import zone
 import ./cancellations
@@ -33,9 +34,10 @@ fn pick_cells(cells: [Text], places: [Size]) -> Row {
   Row { incident, district, unit, unit_type, en_route, arrived, canceled, distance }
 }
 
-type Response { district: Text, runs: List<Run> = [] }
+type Response { district: Text, runs: List<Run> = [], date: Date? = none }
 
-pub data Incident { id: Text, district: Text, outcome: Outcome }
+// The date is the earliest day of any time on its engines' rows, even a canceled engine's.
+pub data Incident { id: Text, district: Text, outcome: Outcome, date: Date? = none }
 
 // All the rows read so far. An incident's rows may be anywhere in any of the files.
 pub type Dispatches {
@@ -163,19 +165,20 @@ fn Dispatches.add_row(edit self, row: Row) {
 
   en_route = @read_time("en_route", row.en_route)
   on_scene = @read_time("arrived", row.arrived)
+  recall = @read_recall(row.canceled)
   arrived = on_scene?.after(en_route?.earlier)
   departure = en_route?.departure_before(arrived)
   run = Run {
     unit: row.unit,
     departure,
     arrived,
-    cancellation: @read_cancellation(row.canceled, departure?.at),
+    cancellation: recall.after(departure?.at),
     distance: read_distance(row.distance),
     leeway: stamps.leeway(en_route, on_scene),
     other_reading: en_route?.other_departure(departure?.at, on_scene).map(left => Reading {
       left,
       arrived: on_scene?.after(left),
-      cancellation: @read_cancellation(row.canceled, left),
+      cancellation: recall.after(left),
     }),
   }
 
@@ -188,6 +191,16 @@ fn Dispatches.add_row(edit self, row: Row) {
   }
 
   response.runs.push(run)
+  response.date = earliest([response.date, en_route?.date, on_scene?.date, recall.date()])
+}
+
+fn earliest(dates: [Date?]) -> Date? {
+  claim result is none or dates.has(result)
+  claim every date in dates {
+    if date is some(day) { result is some(first) and first <= day }
+  }
+
+  dates.filter_map(date => date).min()
 }
 
 fn bad_cell(column: Str, cell: Str, expected: Str) -> BadRow {
@@ -211,13 +224,28 @@ fn Dispatches.place(edit self, parsed: zone.ParsedTime) -> Stamp {
   stamps.place(parsed, @local)
 }
 
-fn Dispatches.read_cancellation(edit self, cell: Str, departed: Moment?) -> Cancellation {
+// What a `canceled` cell says.
+type Recall = no | yes | at(Stamp)
+
+fn Recall.after(self, departed: Moment?) -> Cancellation {
+  match self {
+    :no => :not_canceled
+    :yes => :on_the_way
+    :at(stamp) => :at(stamp.after(departed))
+  }
+}
+
+fn Recall.date(self) -> Date? {
+  if self is :at(stamp) { stamp.date } else { none }
+}
+
+fn Dispatches.read_recall(edit self, cell: Str) -> Recall {
   match cell.lower_ascii() {
-    "" | "no" | "n" | "false" | "0" => :not_canceled
-    "yes" | "y" | "true" | "1" => :on_the_way
+    "" | "no" | "n" | "false" | "0" => :no
+    "yes" | "y" | "true" | "1" => :yes
     else => {
       parsed = stamps.parse(cell) else fail bad_cell("canceled", cell, "yes, no or a time")
-      :at(@place(parsed).after(departed))
+      :at(@place(parsed))
     }
   }
 }
@@ -269,12 +297,14 @@ pub fn Dispatches.incidents(self) -> List<Incident> {
     @responses.get(incident.id) is some(response)
       and incident.district == response.district
       and incident.outcome == outcome(response.runs)
+      and incident.date == response.date
   }
 
   @responses.map((id, response) => Incident {
     id,
     district: response.district,
     outcome: outcome(response.runs),
+    date: response.date,
   })
 }
 

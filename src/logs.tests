@@ -18,6 +18,7 @@ fn trip(seconds: trips.Seconds, hour: trips.Hour, distance: Distance?) -> Outcom
 }
 
 const times = "2026-03-01 23:58:00,2026-03-02 00:01:30"
+const march_first = Date { year: 2026, month: 3, day: 1 }
 
 test "a row gives a trip, at the hour when it began" {
   expect outcome_of("{times},,1.2345678") == trip(210, 23, 1235)
@@ -192,6 +193,66 @@ test "an engine that's sent at the same time in both repeated hours makes two ru
   expect first_in_chicago([arrived], ["2026-11-01T01:58-06:00,,yes,"]) == trip(240, 1, none)
 }
 
+// The date of an incident, given the en route, arrived and canceled cells of each engine's row.
+fn date_of(engines: [Text], zone_name: Str? = none) -> Text {
+  local = zone_name.map(name => tzdata.load(name) else panic("it's a zone"))
+  var dispatches = Dispatches.new(["engine"], local)
+  dispatches.add_file("{header}1,North,M1,medic,2020-01-01 00:00,,,")
+  for cells in engines { dispatches.add_file("{header}1,North,E1,engine,{cells},") }
+  dispatches.incidents()[0].date.map(date => "{date}") else "undated"
+}
+
+test "an incident's date is the earliest day of any time on its engines' rows" {
+  (early, late) = ("2026-02-28 23:59:59.9999", "2026-03-01 00:00")
+  odd_one =
+    each("{early},{late},{late}", "{late},{early},yes", "{late},{late},{early}", ",,{early}")
+  var rows: List<Text> = ["{late},{late},", "{late},,yes", ",,"]
+  expect date_of(rows) == "2026-03-01"
+  rows.insert(each(0..4), odd_one)
+  expect date_of(rows) == "2026-02-28"
+}
+
+test "an incident with no time on an engine's row has no date" {
+  expect date_of([",,", ",,{each("", "yes", "no", "1")}"]) == "undated"
+}
+
+test "with no zone, the earliest day is as written, and needn't be that of the earliest moment" {
+  rows: List<Text> = ["2026-03-02T00:10Z,,", "2026-03-01T19:20-05:00,,"]
+  expect date_of(rows) == "2026-03-01" and date_of(rows, "UTC") == "2026-03-02"
+}
+
+test "a time's day goes by the same clock as its hour" {
+  expect date_of(["2026-03-01 24:00,,"]) == "2026-03-02"
+  expect date_of(["2026-11-01 01:30,,"], "America/Chicago") == "2026-11-01"
+  expect date_of(["2026-03-28 23:30,,"], "America/Nuuk") == "2026-03-29"  // That hour is skipped.
+}
+
+type Hours = Int where 0 <= it < 96
+type Ahead = Int where 0 <= it <= 9
+
+test "the date matches a simple model" (
+  first: (Hours?, Hours?, Hours?, Ahead),
+  others: List<(Hours?, Hours?, Hours?, Ahead)>,
+  is_in_tokyo: Bool,
+) {
+  var rows = List<Text>(), days = List<Int>()
+  for (left, arrived, canceled, ahead) in others + [first] {
+    cells: List<Hours?> = [left, arrived, canceled]
+    rows.push(
+      cells
+        .map(cell => {
+          cell.map(n => "2026-07-0{1 + n / 24}T{(n % 24).zero_pad(2)}:30+0{ahead}:00") else ""
+        })
+        .join(",")
+    )
+    shift = if is_in_tokyo { 9 - ahead } else { 0 }
+    days.extend(cells.filter_map(cell => cell.map(n => 1 + (n + shift) / 24)))
+  }
+
+  expect date_of(rows, if is_in_tokyo { "Asia/Tokyo" } else { none })
+    == (days.min().map(day => "2026-07-0{day}") else "undated")
+}
+
 test "a cancellation is a flag or a time" {
   expect outcome_of("{times},{each("Yes", "y", "TRUE", "1", "2026-03-01 23:59")},2")
     == :gap(:canceled)
@@ -204,7 +265,7 @@ test "columns are found by name, whatever their order, case and spacing" {
     + "2,\"smoke, light\",,{times}, QUINT , E1 , North ,7\r\n,,,,,,,,\r\n"
   dispatches = load([text])
   expect dispatches.incidents()
-    == [Incident { id: "7", district: "North", outcome: trip(210, 23, 2000) }]
+    == [Incident { id: "7", district: "North", outcome: trip(210, 23, 2000), date: march_first }]
   expect dispatches.other_units.is_empty()
 }
 
@@ -229,7 +290,7 @@ test "other columns change nothing, wherever they are and whatever they hold" (
   writer.write_row(names)
   writer.write_row(cells)
   expect load([writer.take_text()]).incidents()
-    == [Incident { id: "7", district: "North", outcome: trip(210, 23, 2000) }]
+    == [Incident { id: "7", district: "North", outcome: trip(210, 23, 2000), date: march_first }]
 }
 
 test "a log is refused if it isn't clear which cell a column means" {
@@ -309,7 +370,7 @@ test "no kind of space around a cell matters, nor the case of a type in any alph
   var dispatches = Dispatches.new([given])
   dispatches.add_file("{cells[..8].join(",")}\n{space}\n{cells[8..].join(",")}")
   expect dispatches.incidents()
-    == [Incident { id: "7", district: "North", outcome: trip(210, 23, 2000) }]
+    == [Incident { id: "7", district: "North", outcome: trip(210, 23, 2000), date: march_first }]
 }
 
 fn complaint(text: Str) -> Text {

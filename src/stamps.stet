@@ -1,9 +1,10 @@
 // Places a log's times on one timeline, across changes of the clocks.
+import time { Date }
 import zone
 import ./trips { Departure, Hour }
 
 // In the hour that repeats when the clocks go back, a time with no offset has two readings.
-pub data Stamp { earlier: Moment, later: Moment, hour: Hour }
+pub data Stamp { earlier: Moment, later: Moment, date: Date, hour: Hour }
 
 pub fn parse(cell: Str) -> zone.ParsedTime? {
   // A bare date would be read as midnight.
@@ -12,11 +13,12 @@ pub fn parse(cell: Str) -> zone.ParsedTime? {
 
 const utc = zone.Zone.new_utc()
 
-// With no zone, the hour is the one that's written, and the clocks never change.
+// With no zone, the date and hour are those that are written, and the clocks never change.
 pub fn place(parsed: zone.ParsedTime, local: read zone.Zone?) -> Stamp {
   some(known) = local else {
     :unique(moment) = parsed.moment_in(utc) else panic("UTC's clocks never change")
-    return Stamp { earlier: moment, later: moment, hour: parsed.local_time().time.hour }
+    written = parsed.local_time()
+    return Stamp { earlier: moment, later: moment, date: written.date, hour: written.time.hour }
   }
 
   (earlier, later) = match parsed.moment_in(known) {
@@ -25,7 +27,8 @@ pub fn place(parsed: zone.ParsedTime, local: read zone.Zone?) -> Stamp {
     :skipped(_, by_old_clock) => (by_old_clock, by_old_clock)
   }
 
-  Stamp { earlier, later, hour: known.to_local(earlier).time.hour }
+  on_clock = known.to_local(earlier)
+  Stamp { earlier, later, date: on_clock.date, hour: on_clock.time.hour }
 }
 
 // Of two readings, these choose the one that makes the shorter trip without going back in time.
