@@ -2,8 +2,10 @@
 import cli
 import io
 import system
+import time { Date }
 import tzdata
 import ./clock { Day }
+import ./dates { Dates }
 import ./listing
 import ./logs { Dispatches }
 import ./percentiles { Percent }
@@ -29,8 +31,10 @@ data Options {
   miles: Bool,                      // the distances are in miles, and not kilometers
   max_distance: MaxDistance = 50,   // the longest distance that the lines use, in the log's unit
   engine: List<Text> = ["engine"],  // a unit_type that counts as an engine, in place of "engine"
+  from: Date?,                      // the first day to keep, such as 2026-03-01
+  to: Date?,                        // the last day to keep
   trips: Bool,                      // list each incident's trip as CSV, in place of the report
-}
+} where not (from is some(first) and to is some(last) and last < first), "--from is later than --to"
 
 type Files = List<cli.FileOrDash> where it.size > 0
 
@@ -39,8 +43,12 @@ Options is cli.Cli {
   target as "--target SECONDS",
   periods as "--periods HOURS",
   zone as "--zone NAME",
-  engine as "--engine TYPE"
+  engine as "--engine TYPE",
+  from as "--from DATE",
+  to as "--to DATE"
 }
+
+fn Options.dates(self) -> Dates { Dates { from: @from, to: @to } }
 
 fn Options.standard(self) -> Standard {
   Standard {
@@ -59,6 +67,7 @@ fn Options.report_settings(self) -> report.Settings {
     day: @periods,
     distance_unit,
     max_distance: @max_distance,
+    dates: @dates(),
   }
 }
 
@@ -94,12 +103,19 @@ fn run(options: Options) {
     last read_logs(_) returned all and shown == all.incidents() and named == all.other_districts
   }
 
-  claim before listing.to_csv(shown) { last read_logs(_) returned all and shown == all.incidents() }
+  claim before listing.to_csv(shown, _) {
+    last read_logs(_) returned all and shown == all.incidents()
+  }
+
+  // Each is given the dates that were asked for.
+  spec asked = Dates { from: options.from, to: options.to }
+  claim before report.write(_, _, _, settings) { settings.dates == asked }
+  claim before listing.to_csv(_, chosen) { chosen == asked }
 
   dispatches = read_logs(options)
   incidents = dispatches.incidents()
   output = if options.trips {
-    listing.to_csv(incidents)
+    listing.to_csv(incidents, options.dates())
   } else {
     report.write(
       incidents,

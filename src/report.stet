@@ -2,6 +2,7 @@
 import printf
 import unicode
 import ./clock { Day }
+import ./dates { Dates, Selection }
 import ./districts { District }
 import ./figures { minutes, ordinal, share }
 import ./logs { Incident }
@@ -11,23 +12,32 @@ import ./trips { Distance, Gap, MaxDistance, Trip }
 import ./uncertainty { Estimate }
 
 // The limit on distance isn't part of the standard, so that it can't reach a verdict.
-pub data Settings { standard: Standard, day: Day, distance_unit: Text, max_distance: MaxDistance }
+pub data Settings {
+  standard: Standard,
+  day: Day,
+  distance_unit: Text,
+  max_distance: MaxDistance,
+  dates: Dates = Dates {},
+}
 
 pub fn write(
-  incidents: [Incident],
+  take incidents: List<Incident>,
   other_units: Map<Text, Int>,
   other_districts: Set<Text>,
   settings: Settings,
 ) -> Text {
-  // The verdicts that are laid out are those of all the incidents, by the chosen standard.
-  claim before verdicts(shown, shown_standard) {
+  spec selected = settings.dates.select(old incidents, other_districts)
+
+  // The verdicts that are laid out are those of all the kept incidents, by the chosen standard.
+  claim before verdicts(shown, shown_standard, shown_dates) {
     shown_standard == settings.standard
-      and shown == districts.judge_all(incidents, other_districts, shown_standard)
+      and shown_dates == settings.dates
+      and shown == districts.judge_all(selected.kept, selected.other_districts, shown_standard)
   }
 
-  // The department's lines are those of all the trips within the limit.
+  // The department's lines are those of all their trips within the limit.
   claim before lines(shown, _) {
-    spec kept = within_limit(logs.trips_of(incidents), settings.max_distance)
+    spec kept = within_limit(logs.trips_of(selected.kept), settings.max_distance)
     model.fit(kept, settings.day, settings.standard) returns whole and shown == whole
   }
 
@@ -37,16 +47,21 @@ pub fn write(
   }
 
   standard = settings.standard
-  judged = districts.judge_all(incidents, other_districts, standard)
+  chosen = settings.dates.select(incidents, other_districts)
+  judged = districts.judge_all(chosen.kept, chosen.other_districts, standard)
   regression = {
-    kept = within_limit(logs.trips_of(incidents), settings.max_distance)
+    kept = within_limit(logs.trips_of(chosen.kept), settings.max_distance)
     fitted = model.fit(kept, settings.day, standard)
     [lines(fitted, settings), reaches(fitted, judged, settings)].join("\n")
   } catch e {
     "No lines were fitted, as {e.reason}.\n"
   }
 
-  [verdicts(judged, standard), regression, accounting(incidents, other_units, settings)].join("\n")
+  [
+    verdicts(judged, standard, settings.dates),
+    regression,
+    accounting(chosen, other_units, settings),
+  ].join("\n")
 }
 
 fn within_limit(all_trips: [Trip], limit: MaxDistance) -> List<Trip> {
@@ -65,7 +80,16 @@ fn layout(rows: [List<Text>], words: [Int] = []) -> Text {
   unicode.format_table(rows, alignments)
 }
 
-fn verdicts(judged: [District], standard: Standard) -> Text {
+fn dates_text(chosen: Dates) -> Text {
+  match (chosen.from, chosen.to) {
+    (some(first), some(last)) => ", from {first} to {last}"
+    (some(first), none) => ", from {first}"
+    (none, some(last)) => ", up to {last}"
+    (none, none) => ""
+  }
+}
+
+fn verdicts(judged: [District], standard: Standard, chosen: Dates) -> Text {
   target =
     "Target: {standard.percent}% of calls reached within {minutes(standard.seconds)} of travel"
   var heading: List<Text> = ["District", "Incidents", "Trips", "On time"]
@@ -74,7 +98,7 @@ fn verdicts(judged: [District], standard: Standard) -> Text {
   heading.push("Verdict")
 
   rows = [heading] + judged.map(district => verdict_row(district, standard))
-  "{target}\n\n{layout(rows, words: [heading.size - 1])}"
+  "{target}{dates_text(chosen)}\n\n{layout(rows, words: [heading.size - 1])}"
 }
 
 fn verdict_row(district: District, standard: Standard) -> List<Text> {
@@ -194,7 +218,8 @@ fn reach_text(reach: Distance, farthest: Distance) -> Text {
 }
 
 // Says what was left out, so that nothing goes missing unnoticed.
-fn accounting(incidents: [Incident], other_units: Map<Text, Int>, settings: Settings) -> Text {
+fn accounting(chosen: Selection, other_units: Map<Text, Int>, settings: Settings) -> Text {
+  incidents = chosen.kept
   all_trips = logs.trips_of(incidents)
   var text = "{incidents.size.with_noun("incident", "incidents")} with an engine sent gave "
     + "{all_trips.size.with_noun("trip", "trips")}.\n"
@@ -215,6 +240,14 @@ fn accounting(incidents: [Incident], other_units: Map<Text, Int>, settings: Sett
   if beyond > 0 {
     text.add("Trips over {settings.max_distance} {settings.distance_unit} ")
     text.add("count for their district, but not for the lines: {beyond.with_commas()}.\n")
+  }
+
+  if chosen.outside > 0 {
+    text.add("Incidents outside the dates were left out: {chosen.outside.with_commas()}.\n")
+  }
+
+  if chosen.undated > 0 {
+    text.add("Incidents with no date were left out: {chosen.undated.with_commas()}.\n")
   }
 
   if not other_units.is_empty() {
