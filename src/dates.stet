@@ -2,8 +2,15 @@
 import time { Date }
 import ./logs { Incident }
 
-// Both ends are included. With neither, even an incident with no date is kept.
-pub data Dates { from: Date? = none, to: Date? = none }
+// Both ends are included, and `compare` is the first day of the later side. With none of the three,
+// even an incident with no date is kept.
+pub data Dates { from: Date? = none, to: Date? = none, compare: Date? = none }
+  where each_side_has_a_day(from, to, compare)
+
+pub fn each_side_has_a_day(from: Date?, to: Date?, compare: Date?) -> Bool {
+  day = compare else return true
+  (from else Date { year: 0, month: 1, day: 1 }) < day <= (to else day)
+}
 
 pub type Place = kept | outside | undated
 
@@ -17,6 +24,29 @@ pub fn Dates.place(self, date: Date?) -> Place {
 }
 
 spec fn Dates.covers(self, day: Date) -> Bool { (@from else day) <= day <= (@to else day) }
+
+pub data Sides { earlier: Dates, later: Dates }
+
+pub fn Dates.sides(self) -> Sides? {
+  claim (result is none) == (@compare is none)
+
+  // An incident that's kept is on just one side, by its date, and no other is on either.
+  claim if result is some(sides) and @compare is some(divide) {
+    every date: Date? {
+      spec is_kept = @place(date) == :kept
+      (sides.earlier.place(date) == :kept) == (is_kept and date is some(day) and day < divide)
+        and (sides.later.place(date) == :kept)
+          == (is_kept and not (date is some(day) and day < divide))
+    }
+  }
+
+  first_after = try @compare
+  last_before = first_after.plus_days(-1) else panic("the earlier side has a day")
+  Sides {
+    earlier: Dates { from: @from, to: last_before },
+    later: Dates { from: first_after, to: @to },
+  }
+}
 
 pub data Selection {
   kept: List<Incident>,

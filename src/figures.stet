@@ -6,6 +6,10 @@ pub fn minutes(seconds: Int) -> Text {
   "{sign}{seconds.abs() / 60}:{(seconds.abs() % 60).zero_pad(2)}"
 }
 
+pub fn signed_minutes(seconds: Int) -> Text {
+  "{if seconds > 0 { "+" } else { "" }}{minutes(seconds)}"
+}
+
 pub fn tenths(count: Int) -> Text {
   sign = if count < 0 { "-" } else { "" }
   "{sign}{count.abs() / 10}.{count.abs() % 10}"
@@ -34,6 +38,7 @@ pub fn ordinal(number: Int) -> Text {
 }
 
 expect [0, 65, -5, 7200].map(n => minutes(n)) == ["0:00", "1:05", "-0:05", "120:00"]
+expect [0, 1, -65].map(n => signed_minutes(n)) == ["0:00", "+0:01", "-1:05"]
 expect [0, 612, -5].map(n => tenths(n)) == ["0.0", "61.2", "-0.5"]
 expect [0, 50, 10_000].map(n => distance(n)) == ["0", "0.05", "10"]
 expect share(8999, 10_000) == "89.9%"

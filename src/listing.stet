@@ -6,15 +6,24 @@ import ./logs { Incident }
 
 pub fn to_csv(incidents: [Incident], chosen: Dates) -> Text {
   var writer = csv.Writer.for_people(',', line_ending: :lf)
-  writer.write_row(["incident", "district", "unit", "hour", "distance", "seconds", "left_out"])
+  sides = chosen.sides()
+  var heading: List<Text> = [
+    "incident", "district", "unit", "hour", "distance", "seconds", "left_out",
+  ]
+  if sides is not none { heading.push("side") }
+  writer.write_row(heading)
   for incident in incidents.sorted_by(incident => incident.id[..]) {
     if chosen.place(incident.date) != :kept { continue }
-    cells: List<Text> = match incident.outcome {
+    var cells: List<Text> = match incident.outcome {
       :trip(trip) => {
         distance = trip.distance.map(known => figures.distance(known)) else ""
         [trip.unit, "{trip.hour}", distance, "{trip.seconds}", ""]
       }
       :gap(gap) => ["", "", "", "", gap.reason]
+    }
+
+    if sides?.earlier is some(earlier) {
+      cells.push(if earlier.place(incident.date) == :kept { "before" } else { "after" })
     }
 
     writer.write_row([incident.id, incident.district] + cells)

@@ -33,8 +33,12 @@ data Options {
   engine: List<Text> = ["engine"],  // a unit_type that counts as an engine, in place of "engine"
   from: Date?,                      // the first day to keep, such as 2026-03-01
   to: Date?,                        // the last day to keep
+  compare: Date?,                   // compare the days before this one with those from it on
   trips: Bool,                      // list each incident's trip as CSV, in place of the report
-} where not (from is some(first) and to is some(last) and last < first), "--from is later than --to"
+}
+  where not (from is some(first) and to is some(last) and last < first),
+    "--from is later than --to",
+    dates.each_side_has_a_day(from, to, compare), "--compare leaves one side with no days"
 
 type Files = List<cli.FileOrDash> where it.size > 0
 
@@ -45,10 +49,11 @@ Options is cli.Cli {
   zone as "--zone NAME",
   engine as "--engine TYPE",
   from as "--from DATE",
-  to as "--to DATE"
+  to as "--to DATE",
+  compare as "--compare DATE"
 }
 
-fn Options.dates(self) -> Dates { Dates { from: @from, to: @to } }
+fn Options.dates(self) -> Dates { Dates { from: @from, to: @to, compare: @compare } }
 
 fn Options.standard(self) -> Standard {
   Standard {
@@ -103,19 +108,31 @@ fn run(options: Options) {
     last read_logs(_) returned all and shown == all.incidents() and named == all.other_districts
   }
 
+  claim before report.compare(shown, _, named, _) {
+    last read_logs(_) returned all and shown == all.incidents() and named == all.other_districts
+  }
+
   claim before listing.to_csv(shown, _) {
     last read_logs(_) returned all and shown == all.incidents()
   }
 
   // Each is given the dates that were asked for.
-  spec asked = Dates { from: options.from, to: options.to }
+  spec asked = Dates { from: options.from, to: options.to, compare: options.compare }
   claim before report.write(_, _, _, settings) { settings.dates == asked }
+  claim before report.compare(_, _, _, settings) { settings.dates == asked }
   claim before listing.to_csv(_, chosen) { chosen == asked }
 
   dispatches = read_logs(options)
   incidents = dispatches.incidents()
   output = if options.trips {
     listing.to_csv(incidents, options.dates())
+  } else if options.compare is not none {
+    report.compare(
+      incidents,
+      dispatches.other_units,
+      dispatches.other_districts,
+      options.report_settings(),
+    )
   } else {
     report.write(
       incidents,

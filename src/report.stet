@@ -1,10 +1,11 @@
 // Writes the report for people to read.
 import printf
 import unicode
+import ./changes { Change }
 import ./clock { Day }
 import ./dates { Dates, Selection }
 import ./districts { District }
-import ./figures { minutes, ordinal, share }
+import ./figures { minutes, ordinal, share, signed_minutes }
 import ./logs { Incident }
 import ./model { Model }
 import ./standards { Standard }
@@ -64,6 +65,55 @@ pub fn write(
   ].join("\n")
 }
 
+// Sets the verdicts before a day beside those from it on.
+pub fn compare(
+  incidents: [Incident],
+  other_units: Map<Text, Int>,
+  other_districts: Set<Text>,
+  settings: Settings,
+) -> Text {
+  // Each side's verdicts are those that `write` lays out for its dates.
+  claim before verdicts(shown, shown_standard, shown_dates) {
+    shown_standard == settings.standard
+      and (shown_dates == settings.dates.sides()?.earlier
+        or shown_dates == settings.dates.sides()?.later)
+      and shown == judge_dates(shown_dates, incidents, other_districts, shown_standard)
+  }
+
+  // The changes that are laid out run from the earlier side's verdicts to the later side's.
+  claim before change_table(shown, _) {
+    settings.dates.sides() is some(both)
+      and shown == changes.compare(
+        judge_dates(both.earlier, incidents, other_districts, settings.standard),
+        judge_dates(both.later, incidents, other_districts, settings.standard),
+      )
+  }
+
+  standard = settings.standard
+  sides = settings.dates.sides() else panic("there's a day to compare at")
+  earlier = judge_dates(sides.earlier, incidents, other_districts, standard)
+  later = judge_dates(sides.later, incidents, other_districts, standard)
+  [
+    verdicts(earlier, standard, sides.earlier),
+    verdicts(later, standard, sides.later),
+    change_table(changes.compare(earlier, later), standard),
+    accounting(settings.dates.select(incidents, other_districts), other_units, settings),
+  ].join("\n")
+}
+
+fn judge_dates(
+  chosen: Dates,
+  incidents: [Incident],
+  other_districts: Set<Text>,
+  standard: Standard,
+) -> List<District> {
+  spec own = chosen.select(incidents, other_districts)
+  claim result == districts.judge_all(own.kept, own.other_districts, standard)
+
+  side = chosen.select(incidents, other_districts)
+  districts.judge_all(side.kept, side.other_districts, standard)
+}
+
 fn within_limit(all_trips: [Trip], limit: MaxDistance) -> List<Trip> {
   // A trip at exactly the limit is kept, and so is every nearer one, however slow.
   claim result == all_trips.filter(trip => (trip.distance else 0) <= limit * 1000)
@@ -120,6 +170,32 @@ fn verdict_row(district: District, standard: Standard) -> List<Text> {
   row.push("{minutes(finding.estimate.low)} to {minutes(finding.estimate.high)}")
   row.push(finding.verdict.words)
   row
+}
+
+fn change_table(all_changes: [Change], standard: Standard) -> Text {
+  heading: List<Text> = [
+    "District",
+    "Before",
+    "After",
+    "Change",
+    "{standard.resampling.confidence}% interval",
+    "Finding",
+  ]
+  rows = [heading] + all_changes.map(change => change_row(change))
+  "Change in the {ordinal(standard.percent)} percentile\n\n{layout(rows, words: [heading.size - 1])}"
+}
+
+fn change_row(change: Change) -> List<Text> {
+  shift =
+    change.shift else return [change.district, "-", "-", "-", "-", "no finding: too few trips"]
+  [
+    change.district,
+    minutes(shift.before),
+    minutes(shift.after),
+    signed_minutes(shift.change.value),
+    "{signed_minutes(shift.change.low)} to {signed_minutes(shift.change.high)}",
+    shift.trend.words,
+  ]
 }
 
 fn with_interval(estimate: Estimate, show: fn(Int) -> Text) -> Text {
