@@ -103,12 +103,14 @@ fn Dispatches.add_export(edit self, text: Str) {
     places = columns.map(column => find_column(column, names))
     while reader.next() {
       if reader.row.all(cell => unicode.trim(cell).is_empty()) { continue }
-      if is_header(reader.row, names) { continue }
       if reader.row.size != names.size {
         fail BadRow { message: "a row has a different number of cells than the header" }
       }
 
-      @add_row(pick_cells(reader.row, places))
+      // A time has no underscore, which spares most rows the slower test.
+      row = pick_cells(reader.row, places)
+      if row.en_route.has('_') and is_header(reader.row, names) { continue }
+      @add_row(row)
     }
   } catch e {
     match e {
@@ -200,7 +202,12 @@ fn earliest(dates: [Date?]) -> Date? {
     if date is some(day) { result is some(first) and first <= day }
   }
 
-  dates.filter_map(date => date).min()
+  var found: Date? = none
+  for date in dates {
+    if date is some(day) { found = min(day, found else day) }
+  }
+
+  found
 }
 
 fn bad_cell(column: Str, cell: Str, expected: Str) -> BadRow {
