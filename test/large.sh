@@ -20,3 +20,13 @@ expect_line '^Seconds per km .* (59|60)\.. \(.* (71|72)\.. \(.* 73\.. \('
 reached=$(awk -F, '$4 == "engine" && $6 != "" { print $1 }' log.csv | sort -u | wc -l)
 listed=$("$PROGRAM" --trips log.csv | awk -F, 'NR > 1 && $6 != ""' | wc -l)
 [ "$reached" -eq "$listed" ] || { echo "$reached incidents were reached, but $listed listed"; exit 1; }
+
+# From July, Downtown takes over Old Town's slow calls. A side's table is the report's for its days.
+awk -F, -v OFS=, '$2 == "Old Town" && $5 >= "2026-07" { $2 = "Downtown" } 1' all.csv > moved.csv
+"$PROGRAM" moved.csv --compare 2026-07-01 > report
+expect_line '^Downtown .* slower$'
+expect_line '^Old Town .* no finding: too few trips$'
+expect_line '^100,000 incidents with an engine sent'
+
+"$PROGRAM" moved.csv --from 2026-07-01 > later
+[ "$(sed -n 11,19p report)" = "$(head -n 9 later)" ] || { echo "the later side differs"; exit 1; }
