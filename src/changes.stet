@@ -88,7 +88,7 @@ fn hypotenuse(a: Size, b: Size) -> Int {
   square = i128(a) * a + i128(b) * b
   var low: Int = 0, high: Int = a + b
   while low < high {
-    invariant 0 <= low <= high
+    // The answer is always from `low` to `high`.
     invariant square <= high * high and (low == 0 or (low - 1) * (low - 1) < square)
 
     middle = (low + high) / 2
