@@ -1,7 +1,10 @@
 # Notes
 
 ## Open questions about the spec
-None.
+- With `--keep-going`, should an incident's other rows give its trip when one row can't be read? The
+  ticket only says that the bad row gives none. Passing over that row could count the second engine,
+  or a canceled run, against rules 1 and 2. So for now the incident has no trip if the bad row may
+  have arrived first, or may cancel the run that did. The cases are at the end of this page.
 
 ## Rules that must always hold
 1. An incident counts at most once, as the trip of the first engine to arrive.
@@ -20,6 +23,8 @@ None.
 11. Each side's table of verdicts is exactly the report's for those dates.
 12. A district is never called faster or slower unless both sides have a verdict and its percentile
     moved that way.
+13. A log with no mistakes gives the same answer with `--keep-going` as without it.
+14. No engine's row with a bad cell goes by without being named and counted.
 
 ## Other rules
 - A verdict comes from the district's own trips and never from a line, since a line gives the
@@ -54,8 +59,9 @@ None.
   except for percentiles below the target's, which round down.
 - An engine's row that can't be read stops the run, with its file and line. So does an incident
   whose engines' rows name two districts, a distance over 20,000, and, without `--zone`, a mix of
-  times with and without offsets. The cells of other units' rows aren't checked, and a blank
-  district there is ignored.
+  times with and without offsets. `--keep-going` lets off only a bad en route time, arrival,
+  cancellation or distance, even one over 20,000. The cells of other units' rows aren't checked, and
+  a blank district there is ignored.
 - Names of columns and unit types ignore case. Names of incidents, districts and units don't.
 - Spaces of any kind around a cell are ignored, and so are blank rows.
 - With `--zone`, a time in the hour that repeats is read so as to make its own row's trip shortest.
@@ -67,3 +73,15 @@ None.
 - Rows of incidents that the dates leave out are still checked, and so can stop the run. Other
   units' rows are counted whatever their dates.
 - `--compare` has to be after `--from`, and no later than `--to`. A side may have no incidents.
+- With `--keep-going`, a row is named for its first bad cell, in the order en route, arrived,
+  canceled, distance. Each copy of a repeated row is named and counted. If another mistake stops the
+  run, the rows before it are still named, and its own row is named for that mistake alone.
+- A row with a bad time or cancellation gives no trip, but what can be read of it still holds. Its
+  cancellation cancels its run, and if it arrived first, the second engine doesn't stand in for it.
+- A bad arrival may have been at any time from when its engine went en route, unless another row of
+  that run gives the arrival. With no en route time either, it may have been at any time.
+- A bad cancellation may have canceled its run, so none of that run's rows gives a trip.
+- A row with a bad en route time may belong to any of its unit's runs, so none that it might cancel
+  gives a trip.
+- An incident with no trip has the reason `a row couldn't be read` if any of its engines' rows has a
+  bad time or cancellation, even if another reason is true too.
