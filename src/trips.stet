@@ -21,7 +21,11 @@ pub type Cancellation = not_canceled | on_the_way | at(Moment)
 // A row's times, if it went en route at `left`.
 pub data Reading { left: Moment, arrived: Moment?, cancellation: Cancellation }
 
-// One engine's response to one incident, as the log has it.
+// Which of a row's cells couldn't be read. Such a row gives no trip, but may still have come first.
+pub data Garbled { en_route: Bool = false, arrived: Bool = false, canceled: Bool = false }
+
+// One engine's response to one incident, as the log has it. If its arrival is garbled, `arrived` is
+// the soonest that it could have been, which is when it went en route.
 pub data Run {
   unit: Text,
   departure: Departure?,
@@ -30,6 +34,13 @@ pub data Run {
   distance: Distance?,
   leeway: Duration = 0s,           // how much later it all may have been, in the hour that repeats
   other_reading: Reading? = none,  // if it could have gone en route in the other of those hours
+  garbled: Garbled = Garbled {},
+}
+
+pub fn Run.is_garbled(self) -> Bool {
+  claim result == (@garbled.en_route or @garbled.arrived or @garbled.canceled)
+
+  @garbled != Garbled {}
 }
 
 pub data Trip { unit: Text, seconds: Seconds, hour: Hour, distance: Distance? }
@@ -43,6 +54,7 @@ pub table Gap | reason: Str {
   canceled    | "every engine was canceled"
   no_arrival  | "no engine arrived"
   untimed     | "the first engine has no usable en route time"
+  unreadable  | "a row couldn't be read"
 }
 
 pub type Outcome = trip(Trip) | gap(Gap)
@@ -66,7 +78,7 @@ fn Run.arrival(self) -> Moment? {
 fn Run.trip(self) -> Trip? {
   departure = try @departure
   arrived = try @arrived
-  if arrived < departure.at { return none }
+  if arrived < departure.at or @is_garbled() { return none }
   seconds = (arrived - departure.at).micros().ceil_div(1_000_000)
   Trip { unit: @unit, seconds, hour: departure.hour, distance: @distance }
 }
@@ -92,8 +104,14 @@ spec fn came_first(run: Run, runs: [Run]) -> Bool {
   }
 }
 
+// Nothing says how soon this engine arrived, so no other is known to have come before it.
+fn Run.may_be_ahead_of_all(self) -> Bool {
+  @garbled.arrived and @departure is none and @cancellation != :on_the_way
+}
+
 pub spec fn made(run: Run, trip: Trip) -> Bool {
-  run.departure is some(departure)
+  not run.is_garbled()
+    and run.departure is some(departure)
     and run.arrived is some(arrived)
     and 0 <= trip.seconds * 1_000_000 - (arrived - departure.at).micros() < 1_000_000
     and trip.unit == run.unit
@@ -108,9 +126,18 @@ pub fn first_engine(runs: [Run]) -> Outcome {
     any run in runs { came_first(run, runs) and made(run, trip) }
   }
 
+  // No engine whose arrival is garbled could have come before it, unless it was called off.
+  claim if result is :trip(_) {
+    every run in runs {
+      if run.garbled.arrived and run.departure is none { run.cancellation == :on_the_way }
+    }
+  }
+
   // However long the first engine took, its incident has a trip that's at least that long.
   claim every run in runs {
     if came_first(run, runs)
+        and not run.is_garbled()
+        and not runs.any(other => other.may_be_ahead_of_all())
         and run.departure is some(departure)
         and run.arrived is some(arrived)
         and departure.at <= arrived {
@@ -119,13 +146,19 @@ pub fn first_engine(runs: [Run]) -> Outcome {
   }
 
   // An incident with no trip is given the true reason.
-  claim (result == :gap(:canceled)) == runs.all(run => was_called_off(run))
+  spec is_readable = runs.all(run => not run.is_garbled())
+  claim (result == :gap(:unreadable)) == (result is :gap(_) and not is_readable)
+  claim (result == :gap(:canceled)) == (is_readable and runs.all(run => was_called_off(run)))
   claim (result is :gap(:canceled | :no_arrival))
-    == every run in runs { not (run.arrived is some(moment) and got_there(run, moment)) }
+    == (is_readable
+      and every run in runs { not (run.arrived is some(moment) and got_there(run, moment)) })
 
+  if runs.any(run => run.may_be_ahead_of_all()) { return :gap(:unreadable) }
+  earliest = earliest_arrival(runs)
+  if earliest is some(moment) and trip_ending_at(moment, runs) is some(trip) { return :trip(trip) }
+  if runs.any(run => run.is_garbled()) { return :gap(:unreadable) }
   if runs.all(run => run.is_canceled()) { return :gap(:canceled) }
-  earliest = earliest_arrival(runs) else return :gap(:no_arrival)
-  :trip(trip_ending_at(earliest, runs) else return :gap(:untimed))
+  :gap(if earliest is none { :no_arrival } else { :untimed })
 }
 
 fn earliest_arrival(runs: [Run]) -> Moment? {
@@ -148,7 +181,10 @@ fn trip_ending_at(moment: Moment, runs: [Run]) -> Trip? {
   }
 
   claim every run in runs {
-    if got_there(run, moment) and run.departure is some(departure) and departure.at <= moment {
+    if got_there(run, moment)
+        and not run.is_garbled()
+        and run.departure is some(departure)
+        and departure.at <= moment {
       result is some(trip) and trip.seconds * 1_000_000 >= (moment - departure.at).micros()
     }
   }

@@ -49,6 +49,29 @@ test "a tie goes to the slower trip" {
   expect first_engine(runs) == trip_of("E2", 290)
 }
 
+test "a garbled row gives no trip, and the second engine doesn't stand in for it" {
+  bad = each(
+    Run { ..engine("E1", none, 100), garbled: Garbled { en_route: true } },
+    Run { ..engine("E1", 100, 100), garbled: Garbled { arrived: true } },
+    Run { ..engine("E1", 0, 100), garbled: Garbled { canceled: true } },
+  )
+  expect first_engine([bad]) == :gap(:unreadable)
+  expect first_engine([bad, engine("E2", 0, 101)]) == :gap(:unreadable)
+  expect first_engine([bad, engine("E2", 0, 100)]) == trip_of("E2", 100)
+
+  canceled = Run { ..bad, cancellation: :on_the_way }
+  expect first_engine([canceled]) == :gap(:unreadable)
+  expect first_engine([canceled, engine("E2", 0, 300)]) == trip_of("E2", 300)
+}
+
+test "with no en route time, a garbled arrival may have come before any other" {
+  bad = Run { ..engine("E1", none, none), garbled: Garbled { arrived: true } }
+  other = engine("E2", 0, 300)
+  expect first_engine([Run { ..bad, cancellation: each(:not_canceled, :at(second(0))) }, other])
+    == :gap(:unreadable)
+  expect first_engine([Run { ..bad, cancellation: :on_the_way }, other]) == trip_of("E2", 300)
+}
+
 // There are only a few moments, so that ties are common.
 type Tick = Int where 0 <= it <= 3
 
