@@ -40,7 +40,7 @@ pub fn share(runs: [Run]) -> List<Run> {
   })
 }
 
-fn reread(run: Run) -> Run? {
+pub fn reread(run: Run) -> Run? {
   // It's the same engine, with all the times of its other reading.
   claim (result is none) == (run.other_reading is none or run.departure is none)
   claim if result is some(moved) and run.other_reading is some(times) {
@@ -55,9 +55,9 @@ fn reread(run: Run) -> Run? {
   Run { ..run, departure, arrived: other.arrived, cancellation: other.cancellation }
 }
 
-data Start { unit: Text, at: Moment }
+pub data Start { unit: Text, at: Moment }
 
-fn start_of(run: Run) -> Start? {
+pub fn start_of(run: Run) -> Start? {
   if run.unit.is_empty() { none } else { Start { unit: run.unit, at: try run.departure?.at } }
 }
 
@@ -76,7 +76,7 @@ fn earliest_by_start(runs: [Run]) -> Map<Start, Cancellation> {
   by_start
 }
 
-fn earlier(a: Cancellation, b: Cancellation) -> Cancellation {
+pub fn earlier(a: Cancellation, b: Cancellation) -> Cancellation {
   match (a, b) {
     (:at(first), :at(second)) => :at(min(first, second))
     (:not_canceled, _) | (_, :on_the_way) => b

@@ -4,6 +4,7 @@ import time { Date }
 import unicode
 import zone
 import ./cancellations
+import ./doubts
 import ./repeated_hour
 import ./stamps { Stamp }
 import ./trips { Cancellation, Distance, Outcome, Reading, Run, Trip }
@@ -268,19 +269,22 @@ fn read_distance(cell: Str) -> Distance? {
 
 // Cancellations are shared first, since settling may put a run's rows in different hours.
 fn outcome(runs: [Run]) -> Outcome {
-  spec settled = repeated_hour.settle(cancellations.share(runs))
+  spec settled = repeated_hour.settle(doubts.share(cancellations.share(runs)))
   claim result == trips.first_engine(settled)
 
-  // A trip is never that of a run that any of its rows shows was canceled on the way.
+  // A trip is never that of a run that any of its rows shows was canceled on the way, or might
+  // have if it could be read. Nor is it that of a garbled row.
   claim if result is :trip(trip) {
     any i, run in runs {
       trips.made(settled[i], trip)
         and not trips.was_called_off(run)
         and not cancellations.is_called_off(run, runs)
+        and not run.is_garbled()
+        and every other in runs { not doubts.may_call_off(other, run) }
     }
   }
 
-  trips.first_engine(repeated_hour.settle(cancellations.share(runs)))
+  trips.first_engine(repeated_hour.settle(doubts.share(cancellations.share(runs))))
 }
 
 // Neither the order of an incident's rows nor a repeated row can change its outcome.
@@ -289,7 +293,10 @@ pub proof fn order_is_ignored(a: [Run], b: [Run]) {
   require every run in b { a.has(run) }
   claim outcome(a) == outcome(b)
 
-  repeated_hour.order_is_ignored(cancellations.share(a), cancellations.share(b))
+  repeated_hour.order_is_ignored(
+    doubts.share(cancellations.share(a)),
+    doubts.share(cancellations.share(b)),
+  )
 }
 
 // Lists the incidents to which an engine was sent.

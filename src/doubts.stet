@@ -1,0 +1,110 @@
+// Works out what a garbled row means for its incident's other rows, and they for it.
+import ./cancellations { Start, reread, start_of }
+import ./trips { Cancellation, Garbled, Run }
+
+// In the hour that repeats, either reading of an en route time will do.
+spec fn may_start(run: Run, start: Start) -> Bool {
+  start_of(run) == start or (reread(run) is some(moved) and start_of(moved) == start)
+}
+
+spec fn is_same_run(a: Run, b: Run) -> Bool {
+  (start_of(a) is some(start) and may_start(b, start))
+    or (reread(a) is some(moved) and start_of(moved) is some(other) and may_start(b, other))
+}
+
+// Had `other` been readable, it might have shown that this run was canceled on the way.
+pub spec fn may_call_off(other: Run, run: Run) -> Bool {
+  (other.garbled.canceled and is_same_run(run, other))
+    or (other.garbled.en_route
+      and other.unit == run.unit
+      and start_of(run) is not none
+      and (other.garbled.canceled or may_stop(other.cancellation, run)))
+}
+
+spec fn arrives_elsewhere(run: Run, runs: [Run]) -> Bool {
+  run.garbled.arrived and any other in runs {
+    other.arrived is not none and not other.garbled.arrived and is_same_run(run, other)
+  }
+}
+
+// A row that a garbled one may cancel is as good as garbled itself. A garbled arrival is dropped if
+// another row of its run gives the arrival.
+pub fn share(take runs: List<Run>) -> List<Run> {
+  // No row is lost, and nothing else about it changes.
+  spec rows = old runs
+  claim result.size == rows.size
+  claim every i, run in rows {
+    result[i] == Run {
+      ..run,
+      arrived: if arrives_elsewhere(run, rows) { none } else { run.arrived },
+      garbled: Garbled {
+        ..run.garbled,
+        canceled: run.garbled.canceled or any other in rows { may_call_off(other, run) },
+      },
+    }
+  }
+
+  // Without a garbled row, nothing changes at all.
+  claim if rows.all(run => not run.is_garbled()) { result == rows }
+
+  if not runs.any(run => run.is_garbled()) { return runs }
+  timed = starts_of(runs.filter(run => run.arrived is not none and not run.garbled.arrived))
+  unsure = starts_of(runs.filter(run => run.garbled.canceled))
+  strays = earliest_by_unit(runs.filter(run => run.garbled.en_route))
+  runs.map(run => Run {
+    ..run,
+    arrived: if run.garbled.arrived and has_run(timed, run) { none } else { run.arrived },
+    garbled: Garbled {
+      ..run.garbled,
+      canceled: run.garbled.canceled or has_run(unsure, run) or may_cancel(strays, run),
+    },
+  })
+}
+
+fn starts_of(runs: [Run]) -> Set<Start> {
+  claim every start: Start {
+    result.has(start) == any run in runs { may_start(run, start) }
+  }
+
+  var starts = Set<Start>()
+  for run in runs {
+    if start_of(run) is some(start) { starts.add(start) }
+    if reread(run) is some(moved) and start_of(moved) is some(start) { starts.add(start) }
+  }
+
+  starts
+}
+
+fn has_run(starts: Set<Start>, run: Run) -> Bool {
+  (start_of(run) is some(start) and starts.has(start))
+    or (reread(run) is some(moved) and start_of(moved) is some(other) and starts.has(other))
+}
+
+// A row whose en route time is garbled may belong to any of its unit's runs.
+fn earliest_by_unit(runs: [Run]) -> Map<Text, Cancellation> {
+  claim every run: Run {
+    may_cancel(result, run)
+      == (start_of(run) is not none and any other in runs {
+        other.unit == run.unit and (other.garbled.canceled or may_stop(other.cancellation, run))
+      })
+  }
+
+  var by_unit = Map<Text, Cancellation>()
+  for run in runs {
+    worst: Cancellation = if run.garbled.canceled { :on_the_way } else { run.cancellation }
+    by_unit[run.unit] = cancellations.earlier(by_unit.get(run.unit) else :not_canceled, worst)
+  }
+
+  by_unit
+}
+
+fn may_cancel(by_unit: Map<Text, Cancellation>, run: Run) -> Bool {
+  start_of(run) is not none
+    and by_unit.get(run.unit) is some(cancellation)
+    and may_stop(cancellation, run)
+}
+
+fn may_stop(cancellation: Cancellation, run: Run) -> Bool {
+  cancellation.stops(run.arrived)
+    or (run.other_reading is some(times) and cancellation.stops(times.arrived))
+}
