@@ -82,6 +82,6 @@
   that run gives the arrival. With no en route time either, it may have been at any time.
 - A bad cancellation may have canceled its run, so none of that run's rows gives a trip.
 - A row with a bad en route time may belong to any of its unit's runs, so none that it might cancel
-  gives a trip.
+  gives a trip. If its time of cancellation is in the hour that repeats, that's unknown too.
 - An incident with no trip has the reason `a row couldn't be read` if any of its engines' rows has a
   bad time or cancellation, even if another reason is true too.

@@ -7,7 +7,7 @@ import ./cancellations
 import ./doubts
 import ./repeated_hour
 import ./stamps { Stamp }
-import ./trips { Cancellation, Distance, Outcome, Reading, Run, Trip }
+import ./trips { Cancellation, Distance, Garbled, Outcome, Reading, Run, Trip }
 
 pub data BadLog { line: Int, message: Text }
 
@@ -44,23 +44,27 @@ pub data Incident { id: Text, district: Text, outcome: Outcome, date: Date? = no
 pub type Dispatches {
   engine_types: List<Text>,
   local: zone.Zone?,
+  keeps_going: Bool,
   responses: Map<Text, Response> = Map(),
   pub readonly other_units: Map<Text, Int> = Map(),  // the rows that were passed over, by type
   pub readonly other_districts: Set<Text> = Set(),   // the districts that those rows name
+  pub readonly bad_rows: List<BadLog> = [],          // the engines' rows that have a bad cell
   has_offsets: Bool? = none,
 }
 
-pub fn Dispatches.new(engine_types: [Text], take local: zone.Zone? = none) -> Dispatches {
-  Dispatches { engine_types: engine_types.map(name => unicode.name_key(name)), local }
+pub fn Dispatches.new(
+  engine_types: [Text],
+  take local: zone.Zone? = none,
+  keeps_going: Bool = false,
+) -> Dispatches {
+  Dispatches { engine_types: engine_types.map(name => unicode.name_key(name)), local, keeps_going }
 }
 
 pub fn Dispatches.add_file(edit self, text: Str) {
-  var start = 0
+  var start = 0, lines_before = 0
   for end in quoted_headers(text) + [text.size] {
-    @add_export(text[start..end]) catch e {
-      fail BadLog { ..e, line: text[..start].count("\n") + e.line }
-    }
-
+    @add_export(text[start..end], lines_before)
+    lines_before += text[start..end].count("\n")
     start = end
   }
 }
@@ -92,7 +96,7 @@ fn is_header(cells: [Text], names: [Text]) -> Bool {
   }
 }
 
-fn Dispatches.add_export(edit self, text: Str) {
+fn Dispatches.add_export(edit self, text: Str, lines_before: Int) {
   var reader = csv.reader(text, ',')
   {
     names: List<Text> = if reader.next() {
@@ -111,12 +115,15 @@ fn Dispatches.add_export(edit self, text: Str) {
       // A time has no underscore, which spares most rows the slower test.
       row = pick_cells(reader.row, places)
       if row.en_route.has('_') and is_header(reader.row, names) { continue }
-      @add_row(row)
+      @add_row(row, lines_before + reader.line)
     }
   } catch e {
     match e {
-      BadRow(bad) => fail BadLog { line: reader.line, message: bad.message }
-      csv.ParseError(bad) => fail BadLog { line: bad.line, message: "{bad.kind.message()}" }
+      BadRow(bad) => fail BadLog { line: lines_before + reader.line, message: bad.message }
+      csv.ParseError(bad) => fail BadLog {
+        line: lines_before + bad.line,
+        message: "{bad.kind.message()}",
+      }
     }
   }
 }
@@ -133,7 +140,7 @@ spec fn runs_of(responses: Map<Text, Response>, id: Str) -> [Run] {
   if responses.get(id) is some(response) { response.runs } else { [] }
 }
 
-fn Dispatches.add_row(edit self, row: Row) {
+fn Dispatches.add_row(edit self, row: Row, line: Int) {
   // An engine's row stops the run or adds one run to its own incident, whatever its times are.
   claim if succeeds and @engine_types.has(unicode.name_key(row.unit_type)) {
     spec (before, after) =
@@ -166,23 +173,35 @@ fn Dispatches.add_row(edit self, row: Row) {
   if row.incident.is_empty() { fail BadRow { message: "incident is blank" } }
   if row.district.is_empty() { fail BadRow { message: "district is blank" } }
 
-  en_route = @read_time("en_route", row.en_route)
-  on_scene = @read_time("arrived", row.arrived)
-  recall = @read_recall(row.canceled)
+  var complaint: Text? = none
+  en_route = @read_time("en_route", row.en_route, edit complaint)
+  arrival = @read_time("arrived", row.arrived, edit complaint)
+  recall = @read_recall(row.canceled, edit complaint)
+  has_bad_start = en_route is none and not row.en_route.is_empty()
+  garbled = Garbled {
+    en_route: has_bad_start,
+    arrived: arrival is none and not row.arrived.is_empty(),
+    // Only the en route time could say which of the repeated hours a cancellation is in.
+    canceled: recall is :garbled
+      or (has_bad_start and recall is :at(stamp) and stamp.earlier != stamp.later),
+  }
+
+  on_scene = if garbled.arrived { en_route } else { arrival }
   arrived = on_scene?.after(en_route?.earlier)
   departure = en_route?.departure_before(arrived)
   run = Run {
     unit: row.unit,
     departure,
     arrived,
-    cancellation: recall.after(departure?.at),
-    distance: read_distance(row.distance),
+    cancellation: if garbled.canceled { :not_canceled } else { recall.after(departure?.at) },
+    distance: @read_distance(row.distance, edit complaint),
     leeway: stamps.leeway(en_route, on_scene),
     other_reading: en_route?.other_departure(departure?.at, on_scene).map(left => Reading {
       left,
       arrived: on_scene?.after(left),
       cancellation: recall.after(left),
     }),
+    garbled,
   }
 
   edit response =
@@ -194,7 +213,8 @@ fn Dispatches.add_row(edit self, row: Row) {
   }
 
   response.runs.push(run)
-  response.date = earliest([response.date, en_route?.date, on_scene?.date, recall.date()])
+  response.date = earliest([response.date, en_route?.date, arrival?.date, recall.date()])
+  if complaint is some(message) { @bad_rows.push(BadLog { line, message }) }
 }
 
 fn earliest(dates: [Date?]) -> Date? {
@@ -211,14 +231,18 @@ fn earliest(dates: [Date?]) -> Date? {
   found
 }
 
-fn bad_cell(column: Str, cell: Str, expected: Str) -> BadRow {
-  BadRow { message: "{column} is \"{cell}\", but has to be {expected}" }
+// Stops the run, or else keeps the row's first complaint, which is the one that would have.
+fn Dispatches.bad_cell(self, column: Str, cell: Str, expected: Str, edit complaint: Text?) {
+  message = "{column} is \"{cell}\", but has to be {expected}"
+  if not @keeps_going { fail BadRow { message } }
+  if complaint is none { complaint = message }
 }
 
-fn Dispatches.read_time(edit self, column: Str, cell: Str) -> Stamp? {
+fn Dispatches.read_time(edit self, column: Str, cell: Str, edit complaint: Text?) -> Stamp? {
   if cell.is_empty() { return none }
-  parsed = stamps.parse(cell) else fail bad_cell(column, cell, "a time such as 2026-03-01 14:05:30")
-  @place(parsed)
+  if stamps.parse(cell) is some(parsed) { return @place(parsed) }
+  @bad_cell(column, cell, "a time such as 2026-03-01 14:05:30", edit complaint)
+  none
 }
 
 // With no zone, a trip from a time with an offset to one without could be wrong by hours.
@@ -233,11 +257,11 @@ fn Dispatches.place(edit self, parsed: zone.ParsedTime) -> Stamp {
 }
 
 // What a `canceled` cell says.
-type Recall = no | yes | at(Stamp)
+type Recall = no | yes | at(Stamp) | garbled
 
 fn Recall.after(self, departed: Moment?) -> Cancellation {
   match self {
-    :no => :not_canceled
+    :no | :garbled => :not_canceled
     :yes => :on_the_way
     :at(stamp) => :at(stamp.after(departed))
   }
@@ -247,24 +271,26 @@ fn Recall.date(self) -> Date? {
   if self is :at(stamp) { stamp.date } else { none }
 }
 
-fn Dispatches.read_recall(edit self, cell: Str) -> Recall {
+fn Dispatches.read_recall(edit self, cell: Str, edit complaint: Text?) -> Recall {
   match cell.lower_ascii() {
     "" | "no" | "n" | "false" | "0" => :no
     "yes" | "y" | "true" | "1" => :yes
     else => {
-      parsed = stamps.parse(cell) else fail bad_cell("canceled", cell, "yes, no or a time")
-      :at(@place(parsed))
+      if stamps.parse(cell) is some(parsed) { return :at(@place(parsed)) }
+      @bad_cell("canceled", cell, "yes, no or a time", edit complaint)
+      :garbled
     }
   }
 }
 
-fn read_distance(cell: Str) -> Distance? {
+fn Dispatches.read_distance(self, cell: Str, edit complaint: Text?) -> Distance? {
   if cell.is_empty() { return none }
   if cell.to_float() is some(number) and 0.0 <= number <= 20_000.0 {
     return (number * 1000.0).round().to_int() else panic("the range was checked")
   }
 
-  fail bad_cell("distance", cell, "a number from 0 to 20000")
+  @bad_cell("distance", cell, "a number from 0 to 20000", edit complaint)
+  none
 }
 
 // Cancellations are shared first, since settling may put a run's rows in different hours.

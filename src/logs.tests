@@ -414,3 +414,106 @@ test "a damaged log is read or refused, and never crashes" (position: u16, byte:
   input[Int(position) % input.size] = byte
   _ = complaint(input.utf8_lossy())
 }
+
+fn load_past_bad_cells(text: Str, zone_name: Str? = none) -> Dispatches {
+  local = zone_name.map(name => tzdata.load(name) else panic("it's a zone"))
+  var dispatches = Dispatches.new(["engine"], local, keeps_going: true)
+  dispatches.add_file(text)
+  dispatches
+}
+
+fn complaints(text: Str) -> List<Text> {
+  dispatches = load_past_bad_cells(text) catch e { return ["stopped at {e.line}: {e.message}"] }
+  dispatches.bad_rows.map(bad => "{bad.line}: {bad.message}")
+}
+
+test "a row with bad cells is noted once, as it would have been refused" {
+  cells = [
+    each("2026-03-01 23:58", "N/A"),
+    each("2026-03-02 00:01:30", "2026-03-02 00:6O"),
+    each("", "maybe"),
+    each("2", "99999"),
+  ]
+  text = "{header}1,North,E1,engine,{cells.join(",")}\n1,North,M1,medic,?,?,?,?\n"
+  expect complaints(text) == [complaint(text)].filter(it => it != "accepted")
+
+  has_bad_time = cells[0] == "N/A" or cells[1].ends_with("O") or cells[2] == "maybe"
+  expect load_past_bad_cells(text).incidents()[0].outcome
+    == if has_bad_time {
+      :gap(:unreadable)
+    } else {
+      trip(210, 23, if cells[3] == "2" { 2000 } else { none })
+    }
+}
+
+test "a bad row's line counts from the top of its file, past any repeated header" {
+  again = "\u{feff}{each(header, quoted(header))}"
+  bad = "1,North,E1,engine,,,,far\n"
+  text = "{header}{bad}{again}\n1,North,\"E\n1\",engine,{times},,2\n{bad}{again}{bad}"
+  expect load_past_bad_cells(text).bad_rows.map(row => row.line) == [2, 7, 9]
+}
+
+test "any time that can be read in a bad row dates its incident" {
+  (cells, date) = each(
+    ("2026-03-01 10:00,?,?", some(march_first)),
+    ("?,2026-03-01 10:00,?", some(march_first)),
+    ("?,?,2026-03-01 10:00", some(march_first)),
+    ("?,2026-03-01 25:00,?", none),
+  )
+  expect load_past_bad_cells("{header}1,North,E1,engine,{cells},").incidents()
+    == [Incident { id: "1", district: "North", outcome: :gap(:unreadable), date }]
+}
+
+test "a bad cell hides no other mistake in its row" {
+  mixed = "some times have a UTC offset and some don't, so --zone is needed"
+  (cells, message) = each(
+    (",North,E1,engine,?,?,?,?", "incident is blank"),
+    ("2,,E1,engine,?,?,?,?", "district is blank"),
+    ("1,South,E2,engine,?,?,?,?", "incident 1 is in both North and South"),
+    ("2,North,E1,engine,2026-03-01T10:00Z,?,?,?", mixed),
+    ("2,North,E1,engine,?,2026-03-01T10:00Z,?,?", mixed),
+    ("2,North,E1,engine,?,?,2026-03-01T10:00Z,?", mixed),
+    ("2,North,E1,engine,?,?,?", "a row has a different number of cells than the header"),
+  )
+  expect complaints("{header}1,North,E1,engine,{times},,2\n{cells}") == ["stopped at 3: {message}"]
+}
+
+test "without keeping going, a row is refused for its first mistake" {
+  start = "{header}1,North,E1,engine,{times},,2\n"
+  expect complaint("{start}2,North,E1,engine,?,2026-03-01T10:00Z,,").starts_with("3: en_route is")
+  expect complaint("{start}1,South,E1,engine,,,,far").starts_with("3: distance is")
+}
+
+test "in the repeated hour, a bad row still belongs to its run" {
+  good = "1,North,E1,engine,2026-11-01 01:58,2026-11-01 {each("01:59", "01:02", "02:02")},,\n"
+  whole = load_past_bad_cells(header + good, "America/Chicago").incidents()[0].outcome
+  expect whole is :trip(_)
+  for (cells, expected) in [
+    ("2026-11-01 01:58,?,", whole),
+    ("2026-11-01 01:58,?,yes", :gap(:unreadable)),
+    ("2026-11-01 01:58,,?", :gap(:unreadable)),
+    ("?,,2026-11-01 01:58:30", :gap(:unreadable)),
+  ] {
+    text = "{header}{good}1,North,E1,engine,{cells},"
+    expect load_past_bad_cells(text, "America/Chicago").incidents()[0].outcome == expected
+  }
+}
+
+test "in the repeated hour, a bad row isn't taken as canceled when it may have arrived first" {
+  rows = """
+    1,North,E1,engine,?,2026-11-01 01:58,2026-11-01 01:05,
+    1,North,E2,engine,2026-11-01 01:55,2026-11-01 01:02,,
+    """
+  expect load_past_bad_cells(header + rows, "America/Chicago").incidents()[0].outcome
+    == :gap(:unreadable)
+}
+
+test "a damaged log is read past its bad cells, or refused, and never crashes" (
+  position: u16,
+  byte: u8,
+) {
+  var input = copy "{header}1,North,E1,engine,{times},2026-03-02 00:09,2.5\n".bytes
+  input[Int(position) % input.size] = byte
+  text = input.utf8_lossy()
+  expect complaints(text).is_empty() == (complaint(text) == "accepted")
+}
