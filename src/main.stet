@@ -7,7 +7,7 @@ import tzdata
 import ./clock { Day }
 import ./dates { Dates }
 import ./listing
-import ./logs { Dispatches }
+import ./logs { BadLog, Dispatches }
 import ./percentiles { Percent }
 import ./report
 import ./standards { Positive, Standard }
@@ -35,6 +35,7 @@ data Options {
   to: Date?,                        // the last day to keep
   compare: Date?,                   // compare the days before this one with those from it on
   trips: Bool,                      // list each incident's trip as CSV, in place of the report
+  keep_going: Bool,                 // name each row with a cell that can't be read, and go on
 }
   where not (from is some(first) and to is some(last) and last < first),
     "--from is later than --to",
@@ -87,28 +88,40 @@ fn read_logs(options: Options) -> Dispatches {
     tzdata.load(name) else fail Failure { exit_code: 2, message: "no time zone is named {name}" }
   })
 
-  var dispatches = Dispatches.new(options.engine, local)
+  var dispatches = Dispatches.new(options.engine, local, options.keep_going)
   for file in options.files {
     bytes = io.reader_or_stdin(file.path()).read_all() catch e {
       fail Failure { exit_code: 2, message: "{e}" }
     }
 
     text = bytes.utf8() else fail Failure { exit_code: 1, message: "{file.text()}: not UTF-8 text" }
+    named = dispatches.bad_rows.size
     dispatches.add_file(text) catch e {
-      fail Failure { exit_code: 1, message: "{file.text()}:{e.line}: {e.message}" }
+      name_rows(file, dispatches.bad_rows[named..])
+      fail Failure { exit_code: 1, message: located(file, e) }
     }
+
+    name_rows(file, dispatches.bad_rows[named..])
   }
 
   dispatches
 }
 
+fn located(file: cli.FileOrDash, bad: BadLog) -> Text { "{file.text()}:{bad.line}: {bad.message}" }
+
+fn name_rows(file: cli.FileOrDash, rows: [BadLog]) {
+  for bad in rows {
+    Log.line("firetimes: {system.unquoted_line(located(file, bad))}")
+  }
+}
+
 fn run(options: Options) {
   // Every incident that was read goes into the report, with every district, or into the list.
-  claim before report.write(shown, _, named, _) {
+  claim before report.write(shown, _, named, _, _) {
     last read_logs(_) returned all and shown == all.incidents() and named == all.other_districts
   }
 
-  claim before report.compare(shown, _, named, _) {
+  claim before report.compare(shown, _, named, _, _) {
     last read_logs(_) returned all and shown == all.incidents() and named == all.other_districts
   }
 
@@ -116,10 +129,19 @@ fn run(options: Options) {
     last read_logs(_) returned all and shown == all.incidents()
   }
 
+  // A report counts every row that had a bad cell.
+  claim before report.write(_, _, _, _, count) {
+    last read_logs(_) returned all and count == all.bad_rows.size
+  }
+
+  claim before report.compare(_, _, _, _, count) {
+    last read_logs(_) returned all and count == all.bad_rows.size
+  }
+
   // Each is given the dates that were asked for.
   spec asked = Dates { from: options.from, to: options.to, compare: options.compare }
-  claim before report.write(_, _, _, settings) { settings.dates == asked }
-  claim before report.compare(_, _, _, settings) { settings.dates == asked }
+  claim before report.write(_, _, _, settings, _) { settings.dates == asked }
+  claim before report.compare(_, _, _, settings, _) { settings.dates == asked }
   claim before listing.to_csv(_, chosen) { chosen == asked }
 
   dispatches = read_logs(options)
@@ -132,6 +154,7 @@ fn run(options: Options) {
       dispatches.other_units,
       dispatches.other_districts,
       options.report_settings(),
+      dispatches.bad_rows.size,
     )
   } else {
     report.write(
@@ -139,6 +162,7 @@ fn run(options: Options) {
       dispatches.other_units,
       dispatches.other_districts,
       options.report_settings(),
+      dispatches.bad_rows.size,
     )
   }
 

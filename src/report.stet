@@ -26,6 +26,7 @@ pub fn write(
   other_units: Map<Text, Int>,
   other_districts: Set<Text>,
   settings: Settings,
+  bad_rows: Size = 0,
 ) -> Text {
   spec selected = settings.dates.select(old incidents, other_districts)
 
@@ -61,7 +62,7 @@ pub fn write(
   [
     verdicts(judged, standard, settings.dates),
     regression,
-    accounting(chosen, other_units, settings),
+    accounting(chosen, other_units, bad_rows, settings),
   ].join("\n")
 }
 
@@ -71,6 +72,7 @@ pub fn compare(
   other_units: Map<Text, Int>,
   other_districts: Set<Text>,
   settings: Settings,
+  bad_rows: Size = 0,
 ) -> Text {
   // Each side's verdicts are those that `write` lays out for its dates.
   claim before verdicts(shown, shown_standard, shown_dates) {
@@ -97,7 +99,7 @@ pub fn compare(
     verdicts(earlier, standard, sides.earlier),
     verdicts(later, standard, sides.later),
     change_table(changes.compare(earlier, later), standard),
-    accounting(settings.dates.select(incidents, other_districts), other_units, settings),
+    accounting(settings.dates.select(incidents, other_districts), other_units, bad_rows, settings),
   ].join("\n")
 }
 
@@ -294,7 +296,12 @@ fn reach_text(reach: Distance, farthest: Distance) -> Text {
 }
 
 // Says what was left out, so that nothing goes missing unnoticed.
-fn accounting(chosen: Selection, other_units: Map<Text, Int>, settings: Settings) -> Text {
+fn accounting(
+  chosen: Selection,
+  other_units: Map<Text, Int>,
+  bad_rows: Size,
+  settings: Settings,
+) -> Text {
   incidents = chosen.kept
   all_trips = logs.trips_of(incidents)
   var text = "{incidents.size.with_noun("incident", "incidents")} with an engine sent gave "
@@ -324,6 +331,10 @@ fn accounting(chosen: Selection, other_units: Map<Text, Int>, settings: Settings
 
   if chosen.undated > 0 {
     text.add("Incidents with no date were left out: {chosen.undated.with_commas()}.\n")
+  }
+
+  if bad_rows > 0 {
+    text.add("Rows with a cell that couldn't be read: {bad_rows.with_commas()}.\n")
   }
 
   if not other_units.is_empty() {

@@ -30,6 +30,7 @@ expect_text err 'no such file or folder'
 
 expect_exit 0 "$PROGRAM" --help
 expect_text out usage
+expect_text out --keep-going
 
 # Every write to /dev/full fails, as on a full disk.
 if [ -w /dev/full ]; then
