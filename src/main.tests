@@ -1260,3 +1260,215 @@ test "a bad cell takes one line to name, whatever it holds" with scenarios {
     expect named == run_command("-", input: input).stderr and named.count("\n") == 1
   })
 }
+
+test "--keep-going changes nothing for a log with no mistakes" (rows: List<Sent>) with scenarios {
+  set_time_limit(120s)
+  input = header + rows.map(sent => sent.csv()).join("") + "0,North,M1,medic,?,?,?,?\n"
+  with_tool(() => {
+    for options in ["--trips", lenient, "{lenient} --compare 2026-03-01"] {
+      expect run_command("- {options} --keep-going", input: input)
+        == CommandResult { stdout: run_command("- {options}", input: input).stdout }
+    }
+  })
+}
+
+test "nor does it change the lines" with scenarios {
+  with_tool(() => expect fanned_report("--keep-going") == fanned_report(""))
+}
+
+// A row as it should have been, and which of its cells were garbled. Most cells are left alone.
+data Smudged { sent: Sent, left: Few, arrived: Few, canceled: Few, distance: Few }
+
+fn Smudged.has_bad_time(self) -> Bool { @left == 0 or @arrived == 0 or @canceled == 0 }
+
+// The distance is the row's number, so that a trip says which row it came from.
+fn Smudged.csv(self, number: Int) -> Text {
+  var cells: List<Text> = @sent.csv().trim().split(',').map(cell => "{cell}")
+  cells[7] = "{number}"
+  for i, smudge in [@left, @arrived, @canceled, @distance] {
+    if smudge == 0 { cells[4 + i] = "N/A" }
+  }
+
+  "{cells.join(",")}\n"
+}
+
+fn run_smudged(rows: [Smudged], options: Str) -> CommandResult {
+  input = header + List.filled_by(rows.size, n => rows[n].csv(n)).join("")
+  run_command("- --keep-going {options}", input: input)
+}
+
+test "every engine's row with a bad cell is named once, and counted" (rows: List<Smudged>)
+    with scenarios {
+  set_time_limit(120s)
+  var named = List<Text>()
+  for n, it in rows {
+    if it.sent.is_engine and (it.has_bad_time() or it.distance == 0) {
+      named.push("firetimes: -:{n + 2}")
+    }
+  }
+
+  count = "Rows with a cell that couldn't be read: {named.size}."
+  with_tool(() => {
+    for options in ["--trips", "", "--to 2020-01-01", "--compare 2026-03-01"] {
+      ran = run_smudged(rows, options)
+      expect ran.exit_code == 0
+      expect ran.stderr.lines().map(line => "{line.cut_last('"').0.cut_last(':').0}") == named
+      expect line_of(ran.stdout, "Rows with")
+        == if named.is_empty() or options == "--trips" { "no such line" } else { count[..] }
+    }
+  })
+}
+
+fn Smudged.is_same_run(self, other: Smudged) -> Bool {
+  if @left == 0 or other.left == 0 or @sent.left is none or @sent.unit == :blank {
+    return self == other
+  }
+
+  @sent.is_same_run(other.sent)
+}
+
+fn Smudged.is_recalled_by(self, minute: Int) -> Bool {
+  @canceled != 0 and (@sent.canceled == :yes or (@sent.canceled is :at(n) and n <= minute))
+}
+
+// Plays an incident out as NOTES.md tells it, from just what can be read.
+fn model_smudged_trip(engines: [Smudged]) -> Int? {
+  for minute in -1..=3 {
+    there = engines.filter(engine => {
+      run = engines.filter(other => engine.is_same_run(other))
+      soonest: Int? = if engine.arrived != 0 {
+        engine.sent.arrived
+      } else if run.any(other => other.arrived != 0 and other.sent.arrived is not none) {
+        none
+      } else {
+        if engine.left == 0 { -1 } else { engine.sent.left else -1 }
+      }
+
+      soonest == minute and not run.any(other => other.is_recalled_by(minute))
+    })
+
+    if there.is_empty() { continue }
+    certain = there.filter(engine => {
+      not engine.has_bad_time() and not engines.any(other => {
+        is_stray =
+          other.left == 0 and other.sent.unit == engine.sent.unit and engine.sent.unit != :blank
+        (is_stray or engine.is_same_run(other))
+          and (other.canceled == 0 or other.is_recalled_by(minute))
+      })
+    })
+
+    left = try certain.filter_map(engine => engine.sent.left).min()
+    return if left <= minute { 60 * (minute - left) } else { none }
+  }
+
+  none
+}
+
+type Crew = List<(Smudged, Smudged?)> where 1 <= it.size <= 3
+
+// The rows of one incident, in which some runs have a second row.
+fn rows_of(crew: Crew) -> List<Smudged> {
+  crew.flat_map(((one, again)) => {
+    both: List<Smudged?> = [one, again]
+    both.filter_map(it => it.map(row => Smudged {
+      ..row,
+      sent: Sent {
+        ..row.sent,
+        incident: 0,
+        is_engine: true,
+        unit: one.sent.unit,
+        left: one.sent.left,
+      },
+    }))
+  })
+}
+
+// Returns the incident's distance, seconds and reason.
+fn listed_cells(rows: [Smudged]) -> List<Text> {
+  run_smudged(rows, "--trips").stdout.lines()[1].split(',').map(cell => "{cell}")[4..].map(it => it)
+}
+
+test "past bad cells, the trips match a simple model, in either order" (crews: List<Crew>)
+    with scenarios {
+  set_time_limit(120s)
+  with_tool(() => {
+    for crew in crews {
+      rows = rows_of(crew)
+      seconds = model_smudged_trip(rows)
+      listed = listed_cells(rows)
+      expect listed[1] == (seconds.map(n => "{n}") else "")
+      expect (listed[2] == "a row couldn't be read")
+        == (seconds is none and rows.any(it => it.has_bad_time()))
+      expect listed_cells(rows.reversed())[1..] == listed[1..]
+    }
+  })
+}
+
+test "whatever its bad cells hid, a trip is that of a first engine that wasn't canceled" (
+  crews: List<Crew>,
+) with scenarios {
+  set_time_limit(120s)
+  with_tool(() => {
+    for crew in crews {
+      // In truth, no engine arrives before it leaves, and a run's rows agree on when it did.
+      drawn = rows_of(crew)
+      rows = drawn.map(it => {
+        first = drawn
+          .filter(other => it.sent.is_same_run(other.sent))
+          .filter_map(other => other.sent.arrived)
+          .min()
+        arrived: Few? = if it.sent.arrived is none {
+          none
+        } else {
+          first.map(n => max(n, it.sent.left else 0))
+        }
+
+        Smudged { ..it, sent: Sent { ..it.sent, arrived }, distance: 1 }
+      })
+
+      number = listed_cells(rows)[0].to_int() else continue
+      reached = rows.filter(it => {
+        it.sent.arrived is some(minute) and not rows.any(other => {
+          it.sent.is_same_run(other.sent)
+            and Smudged { ..other, canceled: 1 }.is_recalled_by(minute)
+        })
+      })
+
+      expect not rows[number].has_bad_time() and reached.has(rows[number])
+      expect rows[number].sent.arrived == reached.filter_map(it => it.sent.arrived).min()
+    }
+  })
+}
+
+test "a bad row neither lets a second engine or a canceled run count, nor costs a certain trip"
+    with scenarios {
+  rows = """
+    A,North,E1,engine,N/A,2026-03-01 10:02,,1
+    A,North,E2,engine,2026-03-01 10:00,2026-03-01 10:06,,3
+    B,North,E1,engine,2026-03-01 10:00,2026-03-01 10:O2,,1
+    B,North,E2,engine,2026-03-01 10:00,2026-03-01 10:06,,3
+    C,North,E1,engine,2026-03-01 10:00,2026-03-01 10:02,,1
+    C,North,E1,engine,2026-03-01 10:00,N/A,yes,1
+    D,North,E1,engine,2026-03-01 10:00,2026-03-01 10:02,,1
+    D,North,E1,engine,2026-03-01 10:00,N/A,yes,1
+    D,North,E2,engine,2026-03-01 10:00,2026-03-01 10:06,,3
+    E,North,E1,engine,2026-03-01 10:00,2026-03-01 10:02,,1
+    E,North,E2,engine,N/A,2026-03-01 10:06,maybe,3
+    E,North,E3,engine,2026-03-01 10:03,N/A,,3
+    F,North,E1,engine,2026-03-01 10:00,2026-03-01 10:02,,1
+    F,North,E1,engine,2026-03-01 10:00,2026-03-01 10:O2,,1
+    """
+  stdout = """
+    incident,district,unit,hour,distance,seconds,left_out
+    A,North,,,,,a row couldn't be read
+    B,North,,,,,a row couldn't be read
+    C,North,,,,,a row couldn't be read
+    D,North,E2,10,3,360,
+    E,North,E1,10,1,120,
+    F,North,E1,10,1,120,
+
+    """
+  with_tool(
+    () => expect run_command("- --keep-going --trips", input: header + rows).stdout == stdout
+  )
+}
