@@ -76,6 +76,7 @@
 - With `--keep-going`, a row is named for its first bad cell, in the order en route, arrived,
   canceled, distance. Each copy of a repeated row is named and counted. If another mistake stops the
   run, the rows before it are still named, and its own row is named for that mistake alone.
+- If a bad row can't be named, as when standard error is on a full disk, the run stops with 3.
 - A row with a bad time or cancellation gives no trip, but what can be read of it still holds. Its
   cancellation cancels its run, and if it arrived first, the second engine doesn't stand in for it.
 - A bad arrival may have been at any time from when its engine went en route, unless another row of

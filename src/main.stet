@@ -109,9 +109,12 @@ fn read_logs(options: Options) -> Dispatches {
 
 fn located(file: cli.FileOrDash, bad: BadLog) -> Text { "{file.text()}:{bad.line}: {bad.message}" }
 
+// `Log.line` wouldn't say if a line was lost, and with `--trips` it's all that shows a bad row.
 fn name_rows(file: cli.FileOrDash, rows: [BadLog]) {
   for bad in rows {
-    Log.line("firetimes: {system.unquoted_line(located(file, bad))}")
+    if Stderr.write("firetimes: {system.unquoted_line(located(file, bad))}\n") is not :done {
+      fail Failure { exit_code: 3, message: "a row with a bad cell couldn't be named" }
+    }
   }
 }
 

@@ -36,4 +36,10 @@ expect_text out --keep-going
 if [ -w /dev/full ]; then
   expect_exit 3 sh -c '"$PROGRAM" log.csv > /dev/full'
   expect_text err 'the output is incomplete'
+
+  # A bad row mustn't go by unnamed.
+  echo '2,North,E1,engine,,,,far' >> log.csv
+  expect_exit 0 "$PROGRAM" --keep-going --trips log.csv
+  expect_text err 'log.csv:3: distance is "far"'
+  expect_exit 3 sh -c '"$PROGRAM" --keep-going --trips log.csv 2> /dev/full'
 fi
