@@ -21,6 +21,10 @@ pub spec fn may_call_off(other: Run, run: Run) -> Bool {
       and (other.garbled.canceled or may_stop(other.cancellation, run)))
 }
 
+spec fn is_in_doubt(run: Run, runs: [Run]) -> Bool {
+  any other in runs { may_call_off(other, run) }
+}
+
 spec fn arrives_elsewhere(run: Run, runs: [Run]) -> Bool {
   run.garbled.arrived and any other in runs {
     other.arrived is not none and not other.garbled.arrived and is_same_run(run, other)
@@ -37,10 +41,7 @@ pub fn share(take runs: List<Run>) -> List<Run> {
     result[i] == Run {
       ..run,
       arrived: if arrives_elsewhere(run, rows) { none } else { run.arrived },
-      garbled: Garbled {
-        ..run.garbled,
-        canceled: run.garbled.canceled or any other in rows { may_call_off(other, run) },
-      },
+      garbled: Garbled { ..run.garbled, canceled: run.garbled.canceled or is_in_doubt(run, rows) },
     }
   }
 
@@ -107,4 +108,14 @@ fn may_cancel(by_unit: Map<Text, Cancellation>, run: Run) -> Bool {
 fn may_stop(cancellation: Cancellation, run: Run) -> Bool {
   cancellation.stops(run.arrived)
     or (run.other_reading is some(times) and cancellation.stops(times.arrived))
+}
+
+// What a row becomes doesn't depend on the order of the others, or on any that are repeated.
+pub proof fn order_is_ignored(a: [Run], b: [Run]) {
+  require every run in a { b.has(run) }
+  require every run in b { a.has(run) }
+  claim every run in share(a) { share(b).has(run) }
+
+  prove every run in a { arrives_elsewhere(run, a) == arrives_elsewhere(run, b) }
+  prove every run in a { is_in_doubt(run, a) == is_in_doubt(run, b) }
 }

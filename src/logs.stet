@@ -61,6 +61,8 @@ pub fn Dispatches.new(
 }
 
 pub fn Dispatches.add_file(edit self, text: Str) {
+  claim (old @bad_rows).is_prefix_of(@bad_rows)
+
   var start = 0, lines_before = 0
   for end in quoted_headers(text) + [text.size] {
     @add_export(text[start..end], lines_before)
@@ -140,6 +142,22 @@ spec fn runs_of(responses: Map<Text, Response>, id: Str) -> [Run] {
   if responses.get(id) is some(response) { response.runs } else { [] }
 }
 
+spec fn is_bad_time(cell: Str) -> Bool { not cell.is_empty() and stamps.parse(cell) is none }
+
+spec fn has_bad_time(row: Row) -> Bool {
+  is_flag =
+    row.canceled.lower_ascii() is "" | "no" | "n" | "false" | "0" | "yes" | "y" | "true" | "1"
+  is_bad_time(row.en_route)
+    or is_bad_time(row.arrived)
+    or (not is_flag and stamps.parse(row.canceled) is none)
+}
+
+spec fn is_bad_distance(cell: Str) -> Bool {
+  not cell.is_empty() and not (cell.to_float() is some(number) and 0.0 <= number <= 20_000.0)
+}
+
+spec fn has_bad_cell(row: Row) -> Bool { has_bad_time(row) or is_bad_distance(row.distance) }
+
 fn Dispatches.add_row(edit self, row: Row, line: Int) {
   // An engine's row stops the run or adds one run to its own incident, whatever its times are.
   claim if succeeds and @engine_types.has(unicode.name_key(row.unit_type)) {
@@ -162,6 +180,31 @@ fn Dispatches.add_row(edit self, row: Row, line: Int) {
     @other_districts.has(name)
       == ((old @other_districts).has(name)
         or (is_other and name == row.district and not name.is_empty()))
+  }
+
+  // An engine's row with a bad cell stops the run, or else is noted once. No other row is noted.
+  claim if succeeds and not is_other and has_bad_cell(row) {
+    @keeps_going
+      and @bad_rows.size == (old @bad_rows).size + 1
+      and (old @bad_rows).is_prefix_of(@bad_rows)
+      and @bad_rows.last()?.line == line
+  } else {
+    @bad_rows == old @bad_rows
+  }
+
+  // A bad distance is blank, and only another bad cell keeps the row from giving a trip.
+  claim if succeeds and not is_other {
+    runs_of(@responses, row.incident).last() is some(added)
+      and added.is_garbled() == has_bad_time(row)
+      and (added.distance is none) == (row.distance.is_empty() or is_bad_distance(row.distance))
+  }
+
+  // A bad arrival is never put later than its engine went en route, so no other can overtake it.
+  claim if succeeds and not is_other and is_bad_time(row.arrived) {
+    runs_of(@responses, row.incident).last() is some(added)
+      and added.garbled.arrived
+      and (added.departure is none
+        or (added.arrived is some(at) and added.departure is some(left) and at <= left.at))
   }
 
   unit_type = unicode.name_key(row.unit_type)
@@ -215,6 +258,17 @@ fn Dispatches.add_row(edit self, row: Row, line: Int) {
   response.runs.push(run)
   response.date = earliest([response.date, en_route?.date, arrival?.date, recall.date()])
   if complaint is some(message) { @bad_rows.push(BadLog { line, message }) }
+}
+
+// A row that's accepted without `--keep-going` has just the same effect with it.
+pub fn keeping_going_is_ignored(take strict: Dispatches, row: Row, line: Int) -> ProofOnly<Bool> {
+  require not strict.keeps_going
+  claim succeeds and result
+
+  var lenient = Dispatches { ..strict, keeps_going: true }
+  strict.add_row(row, line) catch _ { return proof_only(true) }
+  lenient.add_row(row, line)
+  proof_only(identical(lenient, Dispatches { ..strict, keeps_going: true }))
 }
 
 fn earliest(dates: [Date?]) -> Date? {
@@ -319,6 +373,8 @@ pub proof fn order_is_ignored(a: [Run], b: [Run]) {
   require every run in b { a.has(run) }
   claim outcome(a) == outcome(b)
 
+  doubts.order_is_ignored(cancellations.share(a), cancellations.share(b))
+  doubts.order_is_ignored(cancellations.share(b), cancellations.share(a))
   repeated_hour.order_is_ignored(
     doubts.share(cancellations.share(a)),
     doubts.share(cancellations.share(b)),

@@ -84,6 +84,9 @@ fn read_logs(options: Options) -> Dispatches {
     Dispatches.add_file.calls.size == options.files.size and Dispatches.add_file never failed
   }
 
+  // There's one line on standard error for each row that's counted as bad.
+  claim if succeeds { Stderr.write.calls.size == result.bad_rows.size }
+
   local = options.zone.map(name => {
     tzdata.load(name) else fail Failure { exit_code: 2, message: "no time zone is named {name}" }
   })
@@ -111,6 +114,8 @@ fn located(file: cli.FileOrDash, bad: BadLog) -> Text { "{file.text()}:{bad.line
 
 // `Log.line` wouldn't say if a line was lost, and with `--trips` it's all that shows a bad row.
 fn name_rows(file: cli.FileOrDash, rows: [BadLog]) {
+  claim if succeeds { Stderr.write.calls.size == rows.size }
+
   for bad in rows {
     if Stderr.write("firetimes: {system.unquoted_line(located(file, bad))}\n") is not :done {
       fail Failure { exit_code: 3, message: "a row with a bad cell couldn't be named" }

@@ -48,6 +48,8 @@ pub fn write(
     every trip in given { (trip.distance else 0) <= settings.max_distance * 1000 }
   }
 
+  claim before accounting(_, _, count, _) { count == bad_rows }
+
   standard = settings.standard
   chosen = settings.dates.select(incidents, other_districts)
   judged = districts.judge_all(chosen.kept, chosen.other_districts, standard)
@@ -90,6 +92,8 @@ pub fn compare(
         judge_dates(both.later, incidents, other_districts, settings.standard),
       )
   }
+
+  claim before accounting(_, _, count, _) { count == bad_rows }
 
   standard = settings.standard
   sides = settings.dates.sides() else panic("there's a day to compare at")

@@ -4,7 +4,7 @@ import zone
 import ./trips { Departure, Hour }
 
 // In the hour that repeats when the clocks go back, a time with no offset has two readings.
-pub data Stamp { earlier: Moment, later: Moment, date: Date, hour: Hour }
+pub data Stamp { earlier: Moment, later: Moment, date: Date, hour: Hour } where earlier <= later
 
 pub fn parse(cell: Str) -> zone.ParsedTime? {
   // A bare date would be read as midnight.
