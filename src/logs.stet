@@ -144,12 +144,13 @@ spec fn runs_of(responses: Map<Text, Response>, id: Str) -> [Run] {
 
 spec fn is_bad_time(cell: Str) -> Bool { not cell.is_empty() and stamps.parse(cell) is none }
 
+spec fn is_bad_recall(cell: Str) -> Bool {
+  is_flag = cell.lower_ascii() is "" | "no" | "n" | "false" | "0" | "yes" | "y" | "true" | "1"
+  not is_flag and stamps.parse(cell) is none
+}
+
 spec fn has_bad_time(row: Row) -> Bool {
-  is_flag =
-    row.canceled.lower_ascii() is "" | "no" | "n" | "false" | "0" | "yes" | "y" | "true" | "1"
-  is_bad_time(row.en_route)
-    or is_bad_time(row.arrived)
-    or (not is_flag and stamps.parse(row.canceled) is none)
+  is_bad_time(row.en_route) or is_bad_time(row.arrived) or is_bad_recall(row.canceled)
 }
 
 spec fn is_bad_distance(cell: Str) -> Bool {
@@ -196,6 +197,8 @@ fn Dispatches.add_row(edit self, row: Row, line: Int) {
   claim if succeeds and not is_other {
     runs_of(@responses, row.incident).last() is some(added)
       and added.is_garbled() == has_bad_time(row)
+      and added.garbled.en_route == is_bad_time(row.en_route)
+      and (added.garbled.canceled or not is_bad_recall(row.canceled))
       and (added.distance is none) == (row.distance.is_empty() or is_bad_distance(row.distance))
   }
 
