@@ -69,3 +69,68 @@ Also seen, as already settled: a placeholder date makes a very late trip, and in
 repeats, the second engine can count if it set out 40 minutes after the first. In that hour too, a
 cancellation that's logged five seconds before its en route time is read as an hour later, so the
 run counts, though on any other night it wouldn't.
+
+## 2027-01-07, at 45a4e29
+
+The code is as it was for the review above, so its bugs stand. This one looked elsewhere. Tried
+through the built program, with nothing wrong but what's listed below:
+- How often the printed slopes and bases hold a known truth, and what share of the trips is under
+  each line, on about 2,000 drawn logs. Far, zero and bunched distances, and the steepest slopes.
+- 124,560 incidents around the clock changes of 598 zones, against Python's older zone data. They
+  differed only in 12 zones of Canada, Moldova and Western Sahara, seemingly over their rules.
+- Overlapping exports that disagree, ties with an engine that can't be timed, logs kept to the
+  minute, line endings, byte order marks, and names that look like formulas.
+- 5,000 files, 35,000 joined exports, 4.5 GB through a pipe, a pipe that stalls for a minute, 700,000
+  bad rows, 100,000 equal trips, 24 periods, a million resamples, one core, and a closed output.
+
+### Bugs
+
+No verdict was found to be wrong for the times in its log.
+
+**1. The 95th percentile's slope can have a "95% interval" that misses one time in five,** with
+plenty of trips and well spread distances. Take Riverside's rows from `sh examples/make_log.sh
+400000`, in order, as 99 logs of 1,000 incidents each, and run each with no options. Its engines take
+25 seconds and then 45 to 75 for each km, so the 95th's true slope is 73.5.
+
+- Right: about 5 of the 99 intervals miss 73.5. README.md says that intervals hold the truth about
+  as often as they say, and warns only of few trips and bunched distances. The true lines don't
+  cross, though they meet at distance 0.
+- Seen: 20 miss, and all are too low. The 22nd log prints `71.5 (70.4 to 72.4)`. With `--percentile
+  95 --also 95`, only 3 miss. More trips didn't mend it: 18 of 100 missed with 3,000 trips each, and
+  19 of 100 with a lognormal pace. The error is small, a second or two for each km. The target's own
+  slope was sound, with 5 misses.
+
+**2. Three kinds of text that NOTES.md allows are refused.** Each exits with 1, so no answer is wrong.
+Each should give the trip that it gives without the oddity.
+
+| Input | NOTES.md says | Seen |
+|-|-|-|
+| `,,,,,,,`, as a spreadsheet writes an empty row, or a line with one space, above the header | Blank rows are ignored | `there is no column named incident` |
+| A space before or after a quoted cell, as in `A,N,E1, "engine",…` | Spaces around a cell are ignored | `an unquoted cell contains a quote`, or `there's text after a cell's closing quote` |
+| An arrival of `2026-03-01 14:06:00.1111111111`, with ten or more decimals | Digits past the microsecond are dropped | `has to be a time such as…`, though nine are read |
+
+### For the owner to decide
+
+1. **A log that's kept to the minute flatters a district, with no warning.** A trip of 4:19 often
+   shows as 4:00, which is on time. 2,600 trips spread evenly from 2:10 to 4:19 are 85.3% on time, and
+   `misses`. With the seconds cut from each time, they're 95.6%, `4:00 to 4:00` and `meets`. Should
+   the report warn, or withhold a verdict that the missing seconds could turn?
+2. **If a run's rows disagree on its arrival, the quicker one counts, silently.** E1 goes en route at
+   14:00. One export has it arrive at 14:01, and a corrected one at 14:07. The trip is 60 seconds.
+   Likewise the longer distance wins, so a placeholder of 9999 beats a corrected 1.2. README.md lets
+   exports overlap, and no page gives these rules. Should such rows be counted or refused?
+3. **A timed engine stands in for an untimed one that arrived with it.** E1 has no en route time, and
+   arrives at 14:06. E2 goes from 14:03 to 14:06. The trip is E2's 180 seconds, though E1's may have
+   been the slower. This needs no `--keep-going`, so settle it along with bug 2 of the review above.
+4. **One sound, long trip bends the median's line for all the rest.** `make_log.sh 30000` gives the
+   50th a slope of `61.0 (60.7 to 61.4)`. Add one trip of 45 km in 45 minutes at noon, and it's `52.1
+   (51.3 to 52.9)`, though alone it still fits at 61.0. README.md says that lines are held apart out to
+   the longest trip. Should the report mark a line that was held?
+5. **A distance of 0 is believed, though an export may write it for "unknown".** Of 600 trips, 100
+   have 0 for their distance. The reach is `0.00 (0.00 to 0.79)`. With those blank, it's `3.20 (3.19
+   to 3.21)`. Nothing counts them, and README.md warns only of large placeholders.
+6. **A district's period with too few trips drops out of the reach table without a note.** N has 60
+   quick trips at noon, and 49 at night that are all late. Its only row is noon's, with `3.15+`. The
+   department's missing periods do get a note.
+7. **A byte that isn't UTF-8 in a garbled arrival stops even `--keep-going`,** with `not UTF-8 text`
+   and no line, so it's hard to find in a year's log. A quote, as in `14:0"6`, stops it too, with a line.
