@@ -1472,3 +1472,46 @@ test "a bad row neither lets a second engine or a canceled run count, nor costs 
     () => expect run_command("- --keep-going --trips", input: header + rows).stdout == stdout
   )
 }
+
+const moved_columns = "this header's columns aren't where the first one has them, so give each export as a separate file"
+
+test "joined exports whose columns are in another order are refused" with scenarios {
+  first = header + "A,North,E1,engine,2026-01-01 13:00:00,2026-01-01 13:03:00,,1\n"
+  second = """
+    \u{feff}Incident,District,Unit,Unit_Type,"Arrived",En_Route,Canceled,Distance
+    B,North,E1,engine,2026-01-02 13:09:00,2026-01-02 13:00:00,,1
+    """
+  options = each("", "--keep-going", "--trips --to 2020-01-01")
+  with_tool(() => {
+    write_file("log.csv", first + second)
+    expect run_command("log.csv {options}")
+      == CommandResult { exit_code: 1, stderr: "firetimes: log.csv:3: {moved_columns}\n" }
+
+    write_file("a.csv", first)
+    write_file("b.csv", second)
+    expect run_command("a.csv b.csv --trips").stdout
+      .ends_with("\nA,North,E1,13,1,180,\nB,North,E1,13,1,540,\n")
+  })
+}
+
+test "joined exports may name their other columns differently" with scenarios {
+  input = """
+    incident,district,unit,unit_type,en_route,arrived,canceled,distance,notes
+    A,North,E1,engine,2026-01-01 13:00:00,2026-01-01 13:03:00,,1,arrived
+    INCIDENT,DISTRICT,UNIT,UNIT_TYPE,EN_ROUTE,ARRIVED,CANCELED,DISTANCE,REMARKS
+    B,North,E1,engine,2026-01-02 13:00:00,2026-01-02 13:09:00,,1,
+    """
+  stdout = """
+    Target: 90% of calls reached within 4:00 of travel
+
+    District  Incidents  Trips  On time  50th  90th  95th  90th, 95% interval  Verdict
+    North             2      2        -     -     -     -                   -  no verdict: under 50 trips
+
+    No lines were fitted, as no period of the day has enough trips with a distance.
+
+    2 incidents with an engine sent gave 2 trips.
+    Intervals use 1,000 resamples, with seed 1.
+
+    """
+  with_tool(() => expect run_command("-", input: input) == CommandResult { stdout })
+}
