@@ -517,3 +517,78 @@ test "a damaged log is read past its bad cells, or refused, and never crashes" (
   text = input.utf8_lossy()
   expect complaints(text).is_empty() == (complaint(text) == "accepted")
 }
+
+type Place = Int where 0 <= it < 9
+type Style = plain | shouted | quoted | spaced
+
+// The last column is an extra, whose name may clash. Few exports are odd, so many can be joined.
+data Export {
+  extra: OtherName,
+  style: Style,
+  has_mark: Bool,
+  minutes: List<Minutes>,
+  oddity: Oddity?,
+}
+
+type Oddity =
+  | swapped(Place, Place)
+  | wider
+  | wider_header
+  | narrower
+  | blank_first_row
+  | no_last_newline
+
+fn Export.line(self, take cells: List<Text>, is_heading: Bool) -> Text {
+  match @oddity {
+    some(:swapped(a, b)) => cells.swap(a, b)
+    some(:wider) => cells.push("more")
+    some(:wider_header) if is_heading => cells.push("more")
+    some(:narrower) => cells.truncate(8)
+    else => {}
+  }
+
+  plain = "{cells.join(",")}\n"
+  match @style {
+    :plain => plain
+    :shouted => plain.upper_ascii()
+    :quoted => quoted(plain)
+    :spaced => plain.replace(",", " , ")
+  }
+}
+
+fn Export.csv(self, number: Int) -> Text {
+  var text: Text = if @has_mark { "\u{feff}" } else { "" }
+  if @oddity == :blank_first_row { text.add(",,,,,,,,\n") }
+  text.add(@line(columns + [["notes", "remarks", "", "arrived"][@extra]], true))
+  for n, minutes in @minutes {
+    left = Moment.epoch() + 1h * n
+    row = "{number}-{n},N,E_1,engine,{left},{left + 1m * minutes},,2,smoke"
+    text.add(@line(row.split(',').map(cell => "{cell}"), false))
+  }
+
+  if @oddity == :no_last_newline { text.trim_end() } else { text }
+}
+
+// All that's made of these files, or none if they're refused.
+fn answer(files: [Text], keeps_going: Bool) -> (List<Incident>, Map<Text, Int>, Set<Text>, Int)? {
+  var read = Dispatches.new(["engine"], keeps_going: keeps_going)
+  for file in files {
+    read.add_file(file) catch _ { return none }
+  }
+
+  (read.incidents(), read.other_units, read.other_districts, read.bad_rows.size)
+}
+
+type Exports = List<Export> where 2 <= it.size <= 3
+
+test "joined exports give the same answer as separate files, or are refused" (
+  exports: Exports,
+  keeps_going: Bool,
+) {
+  files = List.filled_by(exports.size, n => exports[n].csv(n))
+  joined = answer([files.join("")], keeps_going)
+  expect joined is none or joined == answer(files, keeps_going)
+
+  // They aren't refused if the eight columns stay put, and each is named once.
+  if exports.all(export => export.oddity is none and export.extra < 3) { expect joined is not none }
+}
