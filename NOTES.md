@@ -25,6 +25,8 @@
     moved that way.
 13. A log with no mistakes gives the same answer with `--keep-going` as without it.
 14. No engine's row with a bad cell goes by without being named and counted.
+15. Joined exports, each with the eight columns, give the same answer as separate files or are
+    refused.
 
 ## Other rules
 - A verdict comes from the district's own trips and never from a line, since a line gives the
@@ -66,8 +68,8 @@
 - Spaces of any kind around a cell are ignored, and so are blank rows.
 - With `--zone`, a time in the hour that repeats is read so as to make its own row's trip shortest.
   A row that then fits in either hour is put where its incident's engines set out closest together.
-- A row that repeats its own file's header is skipped, whatever its case, its quotes or a byte order
-  mark. It names no district, and isn't counted.
+- A later header that's skipped names no district, and isn't counted. One that names any of the
+  eight columns twice stops the run.
 - A time's day goes by the same clock as its hour. So 24:00 is on the next day, and a time that the
   clocks skip is on the day that it's moved forward to.
 - Rows of incidents that the dates leave out are still checked, and so can stop the run. Other

@@ -63,9 +63,9 @@ pub fn Dispatches.new(
 pub fn Dispatches.add_file(edit self, text: Str) {
   claim (old @bad_rows).is_prefix_of(@bad_rows)
 
-  var start = 0, lines_before = 0
+  var start = 0, lines_before = 0, top: Header? = none
   for end in quoted_headers(text) + [text.size] {
-    @add_export(text[start..end], lines_before)
+    @add_export(text[start..end], lines_before, edit top)
     lines_before += text[start..end].count("\n")
     start = end
   }
@@ -73,14 +73,13 @@ pub fn Dispatches.add_file(edit self, text: Str) {
 
 const byte_order_mark = "\u{feff}"
 
-// Finds where the header is repeated with a quote after its byte order mark. The CSV reader only
-// allows that at the start of a text, so each of those exports needs a reader of its own.
+// Finds each later header that has a quote after its byte order mark. The CSV reader only allows
+// that at the start of a text, so each of those exports needs a reader of its own.
 fn quoted_headers(text: Str) -> List<Size> {
   var found = List<Size>(), at: Size = 0
-  names = first_row(text).map(name => unicode.name_key(name))
   while text[at..].find_bytes("\n{byte_order_mark}\"") is some(offset) {
     at += offset + 1
-    if is_header(first_row(text[at..]), names) { found.push(at) }
+    if is_header(first_row(text[at..])) { found.push(at) }
   }
 
   found
@@ -92,32 +91,55 @@ fn first_row(text: Str) -> List<Text> {
   if (reader.next() catch _ { false }) { reader.row } else { [] }
 }
 
-fn is_header(cells: [Text], names: [Text]) -> Bool {
-  cells.size == names.size and every i, cell in cells {
-    unicode.name_key(cell.trim_prefix(byte_order_mark)) == names[i]
+fn column_name(cell: Str) -> Text { unicode.name_key(cell.trim_prefix(byte_order_mark)) }
+
+fn is_header(cells: [Text]) -> Bool {
+  // Few cells have an underscore, which spares most rows the slower tests.
+  cells.any(cell => cell.has('_') and column_name(cell) == "en_route")
+    and Set.of(cells.map(cell => column_name(cell))).has_all(Set.of(columns))
+}
+
+// `places` says where each of `columns` is among its `width` cells.
+data Header { places: List<Size>, width: Size }
+
+fn read_header(cells: [Text]) -> Header {
+  names = cells.map(cell => column_name(cell))
+  Header { places: columns.map(column => find_column(column, names)), width: cells.size }
+}
+
+// Reads the header of an export in a file whose first header is `top`, if it has had one.
+fn next_header(cells: [Text], edit top: Header?) -> Header {
+  if top is none { top = read_header(cells) }
+  if (read_header(cells) catch _ { none }) is some(own) and own.places == top?.places { return own }
+  fail BadRow {
+    message: "this header's columns aren't where the first one has them, "
+      + "so give each export as a separate file",
   }
 }
 
-fn Dispatches.add_export(edit self, text: Str, lines_before: Int) {
+// Moves on to the next row that isn't blank, if there is one.
+fn next_row(edit reader: csv.Reader) -> Bool {
+  while reader.next() {
+    if reader.row.any(cell => not unicode.trim(cell.trim_prefix(byte_order_mark)).is_empty()) {
+      return true
+    }
+  }
+
+  false
+}
+
+fn Dispatches.add_export(edit self, text: Str, lines_before: Int, edit top: Header?) {
   var reader = csv.reader(text, ',')
   {
-    names: List<Text> = if reader.next() {
-      reader.row.map(name => unicode.name_key(name))
-    } else {
-      []
-    }
-
-    places = columns.map(column => find_column(column, names))
-    while reader.next() {
-      if reader.row.all(cell => unicode.trim(cell).is_empty()) { continue }
-      if reader.row.size != names.size {
+    var own = next_header(if next_row(edit reader) { reader.row } else { [] }, edit top)
+    while next_row(edit reader) {
+      if is_header(reader.row) {
+        own = next_header(reader.row, edit top)
+      } else if reader.row.size != own.width or reader.row.size != top?.width {
         fail BadRow { message: "a row has a different number of cells than the header" }
+      } else {
+        @add_row(pick_cells(reader.row, own.places), lines_before + reader.line)
       }
-
-      // A time has no underscore, which spares most rows the slower test.
-      row = pick_cells(reader.row, places)
-      if row.en_route.has('_') and is_header(reader.row, names) { continue }
-      @add_row(row, lines_before + reader.line)
     }
   } catch e {
     match e {

@@ -319,19 +319,45 @@ test "a row that repeats its file's header is skipped, however it's written" {
   expect joined.other_units.is_empty() and joined.other_districts.is_empty()
 }
 
-test "a row that differs from its file's header in any cell isn't skipped" {
+test "a row is a header only if it has all eight names, whatever its other cells hold" {
   var cells: List<Text> = "{header.trim()},note".split(',').map(cell => "{cell}")
-  cells[each(0..9)] = "other"
+  changed = each(0..9)
+  cells[changed] = "other"
   dispatches = load(["{header.trim()},note\n{cells.join(",")}\n"])
-  expect dispatches.other_units.values() == [1] and dispatches.other_districts.size == 1
+  if changed < 8 {
+    expect dispatches.other_units.values() == [1] and dispatches.other_districts.size == 1
+  } else {
+    expect dispatches.other_units.is_empty() and dispatches.other_districts.is_empty()
+  }
+}
+
+test "a later header is refused if it moves a column or names one twice, however it's written" {
+  plain = each(
+    "{header.trim().replace("unit,unit_type", "unit_type,unit")},note\n",
+    "note,{header}",
+    "{header.trim()},arrived\n",
+    "a,b,{header}",
+  )
+  again = each("", "\u{feff}") + each(plain, plain.upper_ascii(), quoted(plain))
+  expect complaint("{header.trim()},note\n1,North,E1,engine,{times},,2,\n{again}")
+    == "3: this header's columns aren't where the first one has them, "
+      + "so give each export as a separate file"
+}
+
+test "blank rows above a header are ignored, whether or not its export is joined to another" {
+  export =
+    "{each("", "\u{feff}")}{each(",,,,,,,", " ", "")}\n{header}1,North,E1,engine,{times},,2\n"
+  expect answer([export], false)?.0.size == 1
+  expect answer([header + export], false) == answer([export], false)
 }
 
 test "a repeated header hides no mistake, and doesn't change its line" {
   again = "\u{feff}{each(header, quoted(header))}"
   start = "{header}{again}\n1,North,\"E\n1\",engine,{times},,2\n{again}"
   expect complaint("{start}2,,E1,engine,,,,") == "7: district is blank"
-  expect complaint("{start}{header.trim()},note")
-    == "7: a row has a different number of cells than the header"
+  expect complaint("{start}{header.trim()},note") == "accepted"
+  expect complaint("{start}{header.trim()},note\n2,North,E1,engine,,,,{each("", ",smoke")}")
+    == "8: a row has a different number of cells than the header"
   expect complaint("{start}\u{feff}\"2\",North,E1,engine,,,,")
     == "7: an unquoted cell contains a quote"
 }
