@@ -1515,3 +1515,60 @@ test "joined exports may name their other columns differently" with scenarios {
     """
   with_tool(() => expect run_command("-", input: input) == CommandResult { stdout })
 }
+
+// The first engine took 6:40, and a second, with this for its arrival, was canceled just afterward.
+fn slow_rows_on(day: Str, district: Str, count: Int, arrival: Str = "N/A") -> Text {
+  var rows = ""
+  for n in 0..count {
+    start = "{district}/{day}/slow/{n},{district}"
+    rows.add("{start},E1,engine,{day} 11:00:00,{day} 11:06:40,,2\n")
+    rows.add("{start},E2,engine,{day} 11:04:00,{arrival},{day} 11:07:00,2\n")
+  }
+
+  rows
+}
+
+const in_doubt_note =
+  "In doubt: a bad row cost the trip, or times without seconds leave it near the target."
+
+test "a verdict doesn't stand if the trips that bad rows cost could turn it" with scenarios {
+  day = "2026-01-01"
+  canceled = List.filled_by(3, n => "C{n},South,E1,engine,{day} 11:00:00,,yes,2\n").join("")
+  var input = header + canceled
+  for (district, trips_taken, lost) in [
+    ("East", [(180, 54), (400, 0)], 7),
+    ("North", [(180, 80), (400, 0)], 20),
+    ("South", [(180, 54), (400, 0)], 6),
+    ("West", [(180, 20), (400, 30)], 5),
+  ] {
+    input.add(rows_on(day, district, trips_taken) + slow_rows_on(day, district, lost))
+  }
+
+  stdout = """
+    Target: 90% of calls reached within 4:00 of travel
+
+    District  Incidents  Trips  On time  50th  90th  95th  90th, 95% interval  Verdict
+    East             61     54   100.0%  3:00  3:00  3:00        3:00 to 3:00  too close to call: 7 in doubt
+    North           100     80   100.0%  3:00  3:00  3:00        3:00 to 3:00  too close to call: 20 in doubt
+    South            63     54   100.0%  3:00  3:00  3:00        3:00 to 3:00  meets
+    West             55     50    40.0%  6:40  6:40  6:40        6:40 to 6:40  misses
+
+    No lines were fitted, as the distances don't vary enough.
+
+    279 incidents with an engine sent gave 238 trips.
+      3 gave none, as every engine was canceled.
+      38 gave none, as a row couldn't be read.
+    Rows with a cell that couldn't be read: 38.
+    {in_doubt_note}
+    Intervals use 1,000 resamples, with seed 1.
+
+    """
+  with_tool(() => {
+    ran = run_command("- --keep-going", input: input)
+    expect ran.exit_code == 0 and ran.stdout == stdout
+
+    mended = header + rows_on(day, "North", [(180, 80)]) + slow_rows_on(day, "North", 20, "")
+    expect verdict_rows(run_command("- --keep-going", input: mended).stdout)
+      == ["North 100 100 80.0% 3:00 6:40 6:40 6:40 to 6:40 misses"]
+  })
+}
