@@ -138,12 +138,16 @@ spec fn reached_late(name: Str, incidents: [Incident], target: Int) -> Int {
   })
 }
 
+spec fn is_slow(name: Str, incidents: [Incident], standard: Standard) -> Bool {
+  reached_late(name, incidents, standard.seconds) * 100
+    > (100 - standard.percent) * reached(name, incidents)
+}
+
 spec fn is_fair(district: District, incidents: [Incident], standard: Standard) -> Bool {
-  count = reached(district.name, incidents)
-  late = reached_late(district.name, incidents, standard.seconds)
-  is_slow = late * 100 > (100 - standard.percent) * count
   finding = district.finding else return true
-  count >= standard.min_incidents and finding.verdict != if is_slow { :meets } else { :misses }
+  reached(district.name, incidents) >= standard.min_incidents
+    and finding.verdict
+      != if is_slow(district.name, incidents, standard) { :meets } else { :misses }
 }
 
 // Counted straight from the incidents, a small district is never judged, a slow one is never
@@ -161,6 +165,31 @@ proof fn counts_agree(name: Str, incidents: [Incident], target: Int) {
   claim seconds.size == reached(name, incidents)
   claim seconds.count(time => time <= target)
     == reached(name, incidents) - reached_late(name, incidents, target)
+}
+
+spec fn is_open(incident: Incident) -> Bool { incident.outcome == :gap(:unreadable) }
+
+// An incident in doubt may really have had any trip, or none. The others were as the logs say.
+spec fn may_be_truth(truth: [Incident], logged: [Incident]) -> Bool {
+  truth.size == logged.size and every i, incident in logged {
+    truth[i].district == incident.district
+      and (truth[i].outcome == incident.outcome or is_open(incident))
+  }
+}
+
+// Whatever really became of its incidents in doubt, a slow district is never passed, and a quick
+// one is never failed.
+pub proof fn doubt_never_turns_a_verdict(
+  logged: [Incident],
+  truth: [Incident],
+  others: Set<Text>,
+  standard: Standard,
+) {
+  require may_be_truth(truth, logged)
+  claim every district in judge_all(logged, others, standard) {
+    district.finding?.verdict
+      != if is_slow(district.name, truth, standard) { :meets } else { :misses }
+  }
 }
 
 // The order of a district's trips can't change its verdict, or any of its figures.
