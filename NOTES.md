@@ -1,10 +1,7 @@
 # Notes
 
 ## Open questions about the spec
-- With `--keep-going`, should an incident's other rows give its trip when one row can't be read? The
-  ticket only says that the bad row gives none. Passing over that row could count the second engine,
-  or a canceled run, against rules 1 and 2. So for now the incident has no trip if the bad row may
-  have arrived first, or may cancel the run that did. The cases are at the end of this page.
+None.
 
 ## Rules that must always hold
 1. An incident counts at most once, as the trip of the first engine to arrive.
@@ -27,6 +24,7 @@
 14. No engine's row with a bad cell goes by without being named and counted.
 15. Joined exports, each with the eight columns, give the same answer as separate files or are
     refused.
+16. A district never meets or misses the target if its incidents in doubt could turn that.
 
 ## Other rules
 - A verdict comes from the district's own trips and never from a line, since a line gives the

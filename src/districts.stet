@@ -5,11 +5,11 @@ import ./standards { Standard }
 import ./trips { Trip }
 import ./uncertainty { Estimate }
 
-pub table Verdict | words: Str {
-  meets           | "meets"
-  misses          | "misses"
-  too_close       | "too close to call"
-}
+pub type Verdict =
+  | meets
+  | misses
+  | too_close
+  | in_doubt(Size)  // It would meet or miss, but this many incidents in doubt could turn that.
 
 pub data Finding {
   times: List<Int>,    // in seconds, for each of the standard's percentiles
@@ -19,29 +19,56 @@ pub data Finding {
 
 pub data District { name: Text, incident_count: Int, trips: List<Trip>, finding: Finding? }
 
-fn verdict(estimate: Estimate, target: Int) -> Verdict {
-  if estimate.high <= target {
-    :meets
-  } else if estimate.low > target {
-    :misses
+// A district's incidents that are certainly on time, certainly late, or could be either.
+data Tally { on_time: Size, late: Size, in_doubt: Size }
+
+fn is_in_doubt(incident: Incident) -> Bool { incident.outcome == :gap(:unreadable) }
+
+fn tally(incidents: [Incident], target: Int) -> Tally {
+  Tally {
+    on_time: incidents.count(it => it.outcome is :trip(trip) and trip.seconds <= target),
+    late: incidents.count(it => it.outcome is :trip(trip) and trip.seconds > target),
+    in_doubt: incidents.count(it => is_in_doubt(it)),
+  }
+}
+
+fn verdict(estimate: Estimate, counts: Tally, standard: Standard) -> Verdict {
+  Tally { on_time, late, in_doubt } = counts
+  needed = (standard.percent * (on_time + late + in_doubt)).ceil_div(100)
+  if estimate.high <= standard.seconds {
+    if on_time >= needed { :meets } else { :in_doubt(in_doubt) }
+  } else if estimate.low > standard.seconds {
+    if on_time + in_doubt < needed { :misses } else { :in_doubt(in_doubt) }
   } else {
     :too_close
   }
+}
+
+spec fn is_enough(on_time: Int, late: Int, standard: Standard) -> Bool {
+  on_time * 100 >= standard.percent * (on_time + late)
 }
 
 spec fn enough_on_time(seconds: [Int], standard: Standard) -> Bool {
   seconds.count(time => time <= standard.seconds) * 100 >= standard.percent * seconds.size
 }
 
-fn judge(seconds: [Int], standard: Standard) -> Finding? {
+fn judge(seconds: [Int], counts: Tally, standard: Standard) -> Finding? {
   // A district gets a verdict exactly when it has enough incidents.
   claim (result is none) == (seconds.size < standard.fewest_incidents())
 
-  // It meets or misses the target exactly when its whole interval is on that side.
+  // It meets or misses the target exactly when its whole interval is on that side, and its share
+  // would be too if every incident in doubt went against it.
   claim if result is some(finding) {
-    (finding.verdict == :meets) == (finding.estimate.high <= standard.seconds)
-      and (finding.verdict == :misses) == (finding.estimate.low > standard.seconds)
+    spec (is_quick, is_late) =
+      (finding.estimate.high <= standard.seconds, finding.estimate.low > standard.seconds)
+    (finding.verdict == :meets)
+        == (is_quick and is_enough(counts.on_time, counts.late + counts.in_doubt, standard))
+      and (finding.verdict == :misses)
+        == (is_late and not is_enough(counts.on_time + counts.in_doubt, counts.late, standard))
+      and (finding.verdict == :too_close) == not (is_quick or is_late)
   }
+
+  claim if result?.verdict is some(:in_doubt(count)) { count == counts.in_doubt }
 
   // Whatever the resamples say, a verdict never goes against a count of the trips.
   claim if result?.verdict == :meets { enough_on_time(seconds, standard) }
@@ -63,7 +90,7 @@ fn judge(seconds: [Int], standard: Standard) -> Finding? {
   Finding {
     times: percentiles.several(seconds, standard.percents()),
     estimate,
-    verdict: verdict(estimate, standard.seconds),
+    verdict: verdict(estimate, counts, standard),
   }
 }
 
@@ -94,13 +121,17 @@ pub fn judge_all(incidents: [Incident], others: Set<Text>, standard: Standard) -
   claim every district in result {
     district.incident_count == incidents.count(incident => incident.district == district.name)
       and district.trips == trips_in(district.name, incidents)
-      and district.finding == judge(district.trips.map(trip => trip.seconds), standard)
+      and district.finding == judge(
+        district.trips.map(trip => trip.seconds),
+        tally(incidents.filter(incident => incident.district == district.name), standard.seconds),
+        standard,
+      )
   }
 
   var districts = List<District>()
   for name, own in by_district(incidents, others) {
     trips = logs.trips_of(own)
-    finding = judge(trips.map(trip => trip.seconds), standard)
+    finding = judge(trips.map(trip => trip.seconds), tally(own, standard.seconds), standard)
     districts.push(District { name, incident_count: own.size, trips, finding })
   }
 
@@ -189,13 +220,24 @@ pub proof fn doubt_never_turns_a_verdict(
   claim every district in judge_all(logged, others, standard) {
     district.finding?.verdict
       != if is_slow(district.name, truth, standard) { :meets } else { :misses }
+  } by {
+    truth_is_bounded(district.name, logged, truth, standard.seconds)
   }
 }
 
+proof fn truth_is_bounded(name: Str, logged: [Incident], truth: [Incident], target: Int) {
+  require may_be_truth(truth, logged)
+
+  spec counts = tally(logged.filter(incident => incident.district == name), target)
+  spec late = reached_late(name, truth, target)
+  claim counts.late <= late <= counts.late + counts.in_doubt
+  claim counts.on_time <= reached(name, truth) - late <= counts.on_time + counts.in_doubt
+}
+
 // The order of a district's trips can't change its verdict, or any of its figures.
-pub proof fn order_is_ignored(a: [Int], b: [Int], standard: Standard) {
+pub proof fn order_is_ignored(a: [Int], b: [Int], counts: Tally, standard: Standard) {
   require is_permutation(a, b)
-  claim judge(a, standard) == judge(b, standard)
+  claim judge(a, counts, standard) == judge(b, counts, standard)
 
   prove identical(a.sorted(), b.sorted())
 }

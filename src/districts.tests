@@ -4,7 +4,13 @@ fn times(on_time: Size, late: Size) -> List<Int> {
   List.filled(on_time, 240) + List.filled(late, 241)
 }
 
-fn verdict_of(on_time: Size, late: Size) -> Verdict? { judge(times(on_time, late), usual)?.verdict }
+fn judge_certain(seconds: [Int], standard: Standard) -> Finding? {
+  judge_all(incidents_in("West", seconds), Set.of(["West"]), standard)[0].finding
+}
+
+fn verdict_of(on_time: Size, late: Size) -> Verdict? {
+  judge_certain(times(on_time, late), usual)?.verdict
+}
 
 test "a district needs 50 incidents, however good or bad they are" {
   expect verdict_of(0, 0) is none and verdict_of(49, 0) is none and verdict_of(0, 49) is none
@@ -18,13 +24,14 @@ test "the same share of late trips is too close to call, until there are more of
 }
 
 test "a good average doesn't hide a slow end" {
-  finding = judge(List.filled(160, 100) + List.filled(40, 400), usual) else panic("there are 200")
+  finding =
+    judge_certain(List.filled(160, 100) + List.filled(40, 400), usual) else panic("there are 200")
   expect finding.times == [100, 400, 400] and finding.verdict == :misses
 }
 
 test "the target's percentile is the same in the list and in the estimate" (more: List<u16>) {
   seconds = List.filled_by(50, i => i) + more.map(n => Int(n))
-  finding = judge(seconds, usual) else panic("there are at least 50")
+  finding = judge_certain(seconds, usual) else panic("there are at least 50")
   expect finding.times[1] == finding.estimate.value
 }
 
@@ -63,7 +70,23 @@ test "the minimum is raised just until all the trips could hardly be on one side
 
   resampling = uncertainty.Resampling { resamples: 100, confidence }
   standard = Standard { percent, min_incidents: 1, resampling }
-  expect judge(times(fewest - 1, 0), standard) is none
-  expect judge(times(fewest, 0), standard)?.verdict == :meets
-  expect judge(times(0, fewest), standard)?.verdict == :misses
+  expect judge_certain(times(fewest - 1, 0), standard) is none
+  expect judge_certain(times(fewest, 0), standard)?.verdict == :meets
+  expect judge_certain(times(0, fewest), standard)?.verdict == :misses
+}
+
+fn verdict_with_lost(on_time: Size, late: Size, lost: Size) -> Verdict? {
+  unread = Incident { id: "", district: "West", outcome: :gap(:unreadable) }
+  incidents = incidents_in("West", times(on_time, late))
+    + List.filled(lost, unread)
+    + List.filled(500, Incident { ..unread, outcome: :gap(:untimed) })
+    + List.filled(500, Incident { ..unread, district: "Woods" })
+  judge_all(incidents, Set(), usual)[0].finding?.verdict
+}
+
+test "a verdict stands just until the district's own incidents in doubt could turn it" {
+  expect verdict_with_lost(54, 0, 6) == :meets and verdict_with_lost(54, 0, 7) == :in_doubt(7)
+  expect verdict_with_lost(30, 20, 149) == :misses
+  expect verdict_with_lost(30, 20, 150) == :in_doubt(150)
+  expect verdict_with_lost(93, 7, 50) == :too_close and verdict_with_lost(49, 0, 50) is none
 }

@@ -4,7 +4,7 @@ import unicode
 import ./changes { Change }
 import ./clock { Day }
 import ./dates { Dates, Selection }
-import ./districts { District }
+import ./districts { District, Verdict }
 import ./figures { minutes, ordinal, share, signed_minutes }
 import ./logs { Incident }
 import ./model { Model }
@@ -48,7 +48,7 @@ pub fn write(
     every trip in given { (trip.distance else 0) <= settings.max_distance * 1000 }
   }
 
-  claim before accounting(_, _, count, _) { count == bad_rows }
+  claim before accounting(_, _, count, _, _) { count == bad_rows }
 
   standard = settings.standard
   chosen = settings.dates.select(incidents, other_districts)
@@ -64,7 +64,7 @@ pub fn write(
   [
     verdicts(judged, standard, settings.dates),
     regression,
-    accounting(chosen, other_units, bad_rows, settings),
+    accounting(chosen, other_units, bad_rows, has_doubt(judged), settings),
   ].join("\n")
 }
 
@@ -93,7 +93,7 @@ pub fn compare(
       )
   }
 
-  claim before accounting(_, _, count, _) { count == bad_rows }
+  claim before accounting(_, _, count, _, _) { count == bad_rows }
 
   standard = settings.standard
   sides = settings.dates.sides() else panic("there's a day to compare at")
@@ -103,7 +103,13 @@ pub fn compare(
     verdicts(earlier, standard, sides.earlier),
     verdicts(later, standard, sides.later),
     change_table(changes.compare(earlier, later), standard),
-    accounting(settings.dates.select(incidents, other_districts), other_units, bad_rows, settings),
+    accounting(
+      settings.dates.select(incidents, other_districts),
+      other_units,
+      bad_rows,
+      has_doubt(earlier) or has_doubt(later),
+      settings,
+    ),
   ].join("\n")
 }
 
@@ -174,8 +180,21 @@ fn verdict_row(district: District, standard: Standard) -> List<Text> {
   row.push(share(district.trips.count(trip => trip.seconds <= standard.seconds), count))
   for time in finding.times { row.push(minutes(time)) }
   row.push("{minutes(finding.estimate.low)} to {minutes(finding.estimate.high)}")
-  row.push(finding.verdict.words)
+  row.push(verdict_text(finding.verdict))
   row
+}
+
+fn verdict_text(verdict: Verdict) -> Text {
+  match verdict {
+    :meets => "meets"
+    :misses => "misses"
+    :too_close => "too close to call"
+    :in_doubt(count) => "too close to call: {count.with_commas()} in doubt"
+  }
+}
+
+fn has_doubt(judged: [District]) -> Bool {
+  judged.any(district => district.finding?.verdict is some(:in_doubt(_)))
 }
 
 fn change_table(all_changes: [Change], standard: Standard) -> Text {
@@ -304,6 +323,7 @@ fn accounting(
   chosen: Selection,
   other_units: Map<Text, Int>,
   bad_rows: Size,
+  shows_doubt: Bool,
   settings: Settings,
 ) -> Text {
   incidents = chosen.kept
@@ -347,6 +367,11 @@ fn accounting(
     })
 
     text.add("Rows for other types of unit were passed over: {kinds.join(", ")}.\n")
+  }
+
+  if shows_doubt {
+    text.add("In doubt: a bad row cost the trip, ")
+    text.add("or times without seconds leave it near the target.\n")
   }
 
   resampling = settings.standard.resampling

@@ -83,9 +83,16 @@ fn model_verdict_row(name: Str, incidents: [Incident], choices: Choices) -> Text
   shown = choices.percents().map(percent => minutes(times[(percent * times.size - 1) / 100]))
   Estimate { low, high, .. } =
     choices.settings().standard.resampling.percentile(times, choices.percent)
-  verdict = if low <= choices.target < high {
+
+  // Each incident in doubt is given the trip that would be worst for the verdict.
+  lost = incidents.count(it => it.district == name and it.outcome == :gap(:unreadable))
+  is_late = choices.target < low
+  worst = (times + List.filled(lost, if is_late { 0 } else { 9999 })).sorted()
+  verdict: Text = if low <= choices.target < high {
     "too close to call"
-  } else if choices.target < low {
+  } else if (worst[(choices.percent * worst.size - 1) / 100] > choices.target) != is_late {
+    "too close to call: {lost} in doubt"
+  } else if is_late {
     "misses"
   } else {
     "meets"
@@ -100,6 +107,7 @@ fn check_verdicts(seed: Int, choices: Choices) {
   rows = table_after("Target:", report)
   expect rows[0].contains(" time {choices.percents().map(it => ordinal(it)).join(" ")} ")
   expect rows[1..] == names.map(name => model_verdict_row(name, incidents, choices))
+  expect report.count("\nIn doubt: ") == Int(rows.any(row => row.ends_with(" in doubt")))
 
   trip_count = trips_from(incidents).size
   expect report.contains("\n{incidents.size} incidents with an engine sent gave {trip_count} trip")
