@@ -718,7 +718,7 @@ fn rows_on(day: Str, district: Str, trips_taken: [(Int, Int)], km: Int = 2) -> T
   left = Date.parse(day)?.start_of_day() else panic("it's a date")
   var rows = ""
   for (seconds, count) in trips_taken {
-    times = "{day} 11:00,{"{left + 11h + Duration.from_seconds(seconds)}".trim_suffix("Z")}"
+    times = "{day} 11:00:00,{"{left + 11h + Duration.from_seconds(seconds)}".trim_suffix("Z")}"
     for n in 0..count {
       rows.add("{district}/{day}/{seconds}/{n},{district},E1,engine,{times},,{km}\n")
     }
@@ -1570,5 +1570,92 @@ test "a verdict doesn't stand if the trips that bad rows cost could turn it" wit
     mended = header + rows_on(day, "North", [(180, 80)]) + slow_rows_on(day, "North", 20, "")
     expect verdict_rows(run_command("- --keep-going", input: mended).stdout)
       == ["North 100 100 80.0% 3:00 6:40 6:40 6:40 to 6:40 misses"]
+  })
+}
+
+fn to_the_minute(rows: Str) -> Text { rows.replace(" 11:00:00,", " 11:00,").replace(":00,,", ",,") }
+
+test "a log that's kept to the minute doesn't flatter a district" with scenarios {
+  var exact = copy header, cut = copy header
+  for n in 0..2600 {
+    left = Moment.from_seconds(n % 20 * 3)
+    arrived = left + Duration.from_seconds(130 + n / 20)
+    exact.add("{n},North,E1,engine,{left},{arrived},,\n")
+    cut.add("{n},North,E1,engine,{"{left}"[..16]},{"{arrived}"[..16]},,\n")
+  }
+
+  with_tool(() => {
+    expect line_of(run_command("- --resamples 100", input: exact).stdout, "North")
+      .ends_with(" misses")
+    expect line_of(run_command("- --resamples 100", input: cut).stdout, "North")
+      .ends_with(" too close to call: 913 in doubt")
+  })
+}
+
+test "a trip near the target is in doubt if its times have no seconds" with scenarios {
+  day = "2026-01-01"
+  input = header
+    + to_the_minute(rows_on(day, "East", [(180, 54), (240, 6)]))
+    + to_the_minute(rows_on(day, "North", [(180, 45), (240, 15)]))
+    + rows_on(day, "South", [(180, 45), (240, 15)])
+    + to_the_minute(rows_on(day, "West", [(240, 30), (300, 30)]))
+  stdout = """
+    Target: 90% of calls reached within 4:00 of travel
+
+    District  Incidents  Trips  On time  50th  90th  95th  90th, 95% interval  Verdict
+    East             60     60   100.0%  3:00  3:00  4:00        3:00 to 4:00  meets
+    North            60     60   100.0%  3:00  4:00  4:00        4:00 to 4:00  too close to call: 15 in doubt
+    South            60     60   100.0%  3:00  4:00  4:00        4:00 to 4:00  meets
+    West             60     60    50.0%  4:00  5:00  5:00        5:00 to 5:00  misses
+
+    No lines were fitted, as the distances don't vary enough.
+
+    240 incidents with an engine sent gave 240 trips.
+    {in_doubt_note}
+    Intervals use 1,000 resamples, with seed 1.
+
+    """
+  with_tool(() => expect run_command("-", input: input) == CommandResult { stdout })
+}
+
+test "each side of a comparison has its own doubts, which leave the findings alone" with scenarios {
+  (early, late) = ("2026-01-01", "2026-07-01")
+  input = header
+    + to_the_minute(rows_on(early, "North", [(180, 30), (300, 30)]))
+    + to_the_minute(rows_on(late, "North", [(180, 54), (240, 6)]))
+    + rows_on(early, "South", [(180, 54)])
+    + slow_rows_on(early, "South", 6)
+    + rows_on(late, "South", [(180, 54)])
+    + to_the_minute(rows_on(late, "South", [(240, 4)]))
+    + slow_rows_on(late, "South", 3)
+  stdout = """
+    Target: 90% of calls reached within 4:30 of travel, up to 2026-06-30
+
+    District  Incidents  Trips  On time  50th  90th  95th  90th, 95% interval  Verdict
+    North            60     60    50.0%  3:00  5:00  5:00        5:00 to 5:00  too close to call: 30 in doubt
+    South            60     54   100.0%  3:00  3:00  3:00        3:00 to 3:00  meets
+
+    Target: 90% of calls reached within 4:30 of travel, from 2026-07-01
+
+    District  Incidents  Trips  On time  50th  90th  95th  90th, 95% interval  Verdict
+    North            60     60   100.0%  3:00  3:00  4:00        3:00 to 4:00  meets
+    South            61     58   100.0%  3:00  3:00  4:00        3:00 to 4:00  too close to call: 7 in doubt
+
+    Change in the 90th percentile
+
+    District  Before  After  Change    95% interval  Finding
+    North       5:00   3:00   -2:00  -2:00 to -1:00  faster
+    South       3:00   3:00    0:00   0:00 to +1:00  no clear change
+
+    241 incidents with an engine sent gave 232 trips.
+      9 gave none, as a row couldn't be read.
+    Rows with a cell that couldn't be read: 9.
+    {in_doubt_note}
+    Intervals use 1,000 resamples, with seed 1.
+
+    """
+  with_tool(() => {
+    ran = run_command("- --keep-going --target 270 --compare {late}", input: input)
+    expect ran.exit_code == 0 and ran.stdout == stdout
   })
 }
