@@ -1659,3 +1659,45 @@ test "each side of a comparison has its own doubts, which leave the findings alo
     expect ran.exit_code == 0 and ran.stdout == stdout
   })
 }
+
+type Second = Int where 0 <= it < 60
+type Nearby = Int where 150 <= it <= 330
+
+// A trip as it really was, and which of its times lost their seconds.
+data Timed { start: Second, seconds: Nearby, is_start_cut: Bool, is_end_cut: Bool }
+
+fn Timed.csv(self, id: Str, district: Int) -> Text {
+  cells = [(@start, @is_start_cut), (@start + @seconds, @is_end_cut)].map(((second, is_cut)) => {
+    whole = "{Moment.from_seconds(second)}"
+    if is_cut { "{whole[..16]}Z" } else { whole }
+  })
+
+  "{id},D{district},E1,engine,{cells.join(",")},,\n"
+}
+
+type Sample = List<Timed> where 1 <= it.size <= 4
+type Samples = List<Sample> where 1 <= it.size <= 9
+
+test "whatever seconds a log leaves out, a verdict agrees with the true trips" (
+  samples: Samples,
+  target: Nearby,
+) with scenarios {
+  set_time_limit(120s)
+
+  // Each trip is made several times, so that its district's interval is narrow.
+  var input = copy header
+  for district, sample in samples {
+    for n in 0..5 * sample.size { input.add(sample[n / 5].csv("{district}-{n}", district)) }
+  }
+
+  with_tool(() => {
+    rows = verdict_rows(run_command("- {lenient} --target {target}", input: input).stdout)
+    for district, sample in samples {
+      is_slow = 2 * sample.count(it => it.seconds <= target) < sample.size
+      expect not rows[district].ends_with(if is_slow { "meets" } else { "misses" })
+      if sample.all(it => not it.is_start_cut and not it.is_end_cut) {
+        expect not rows[district].ends_with("in doubt")
+      }
+    }
+  })
+}
