@@ -42,6 +42,8 @@ None.
   unless its own row had certainly arrived before the second.
 - A trip of no seconds counts. Fractions of a second round up, and a trip that takes exactly the
   target is on time.
+- A trip is rounded up before it's asked whether it's less than 60 seconds from the target. A time
+  that can't be read, or a cancellation's, doesn't count as one written without seconds.
 - Times are read to the microsecond, and any further digits are dropped.
 - A trip's time of day is when it went en route.
 - A trip with no distance counts toward its district's verdict, but not toward any line.

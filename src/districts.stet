@@ -1,7 +1,7 @@
 // Judges each district against the target, from its own trips.
 import ./logs { Incident }
 import ./percentiles { is_ascending, is_percentile }
-import ./standards { Standard }
+import ./standards { Positive, Standard }
 import ./trips { Trip }
 import ./uncertainty { Estimate }
 
@@ -22,13 +22,25 @@ pub data District { name: Text, incident_count: Int, trips: List<Trip>, finding:
 // A district's incidents that are certainly on time, certainly late, or could be either.
 data Tally { on_time: Size, late: Size, in_doubt: Size }
 
-fn is_in_doubt(incident: Incident) -> Bool { incident.outcome == :gap(:unreadable) }
+fn is_in_doubt(incident: Incident, target: Positive) -> Bool {
+  match incident.outcome {
+    :trip(trip) => incident.lacks_seconds and (trip.seconds - target).abs() < 60
+    :gap(gap) => gap == :unreadable
+  }
+}
 
-fn tally(incidents: [Incident], target: Int) -> Tally {
+fn certain_seconds(incident: Incident, target: Positive) -> Int? {
+  :trip(trip) = incident.outcome else return none
+  if is_in_doubt(incident, target) { none } else { trip.seconds }
+}
+
+fn tally(incidents: [Incident], target: Positive) -> Tally {
+  claim result.in_doubt == incidents.count(incident => is_open(incident, target))
+
   Tally {
-    on_time: incidents.count(it => it.outcome is :trip(trip) and trip.seconds <= target),
-    late: incidents.count(it => it.outcome is :trip(trip) and trip.seconds > target),
-    in_doubt: incidents.count(it => is_in_doubt(it)),
+    on_time: incidents.count(it => certain_seconds(it, target) is some(time) and time <= target),
+    late: incidents.count(it => certain_seconds(it, target) is some(time) and time > target),
+    in_doubt: incidents.count(it => is_in_doubt(it, target)),
   }
 }
 
@@ -198,13 +210,24 @@ proof fn counts_agree(name: Str, incidents: [Incident], target: Int) {
     == reached(name, incidents) - reached_late(name, incidents, target)
 }
 
-spec fn is_open(incident: Incident) -> Bool { incident.outcome == :gap(:unreadable) }
+spec fn is_open(incident: Incident, target: Int) -> Bool {
+  incident.outcome == :gap(:unreadable)
+    or (incident.lacks_seconds
+      and incident.outcome is :trip(trip)
+      and target - 60 < trip.seconds < target + 60)
+}
 
-// An incident in doubt may really have had any trip, or none. The others were as the logs say.
-spec fn may_be_truth(truth: [Incident], logged: [Incident]) -> Bool {
+// An incident in doubt may really have had any trip, or none. Any other that lacks seconds may have
+// taken up to 59 more or fewer. The rest were as the logs say.
+spec fn may_be_truth(truth: [Incident], logged: [Incident], target: Int) -> Bool {
   truth.size == logged.size and every i, incident in logged {
     truth[i].district == incident.district
-      and (truth[i].outcome == incident.outcome or is_open(incident))
+      and (truth[i].outcome == incident.outcome
+        or is_open(incident, target)
+        or (incident.lacks_seconds
+          and incident.outcome is :trip(shown)
+          and truth[i].outcome is :trip(real)
+          and -60 < real.seconds - shown.seconds < 60))
   }
 }
 
@@ -216,7 +239,7 @@ pub proof fn doubt_never_turns_a_verdict(
   others: Set<Text>,
   standard: Standard,
 ) {
-  require may_be_truth(truth, logged)
+  require may_be_truth(truth, logged, standard.seconds)
   claim every district in judge_all(logged, others, standard) {
     district.finding?.verdict
       != if is_slow(district.name, truth, standard) { :meets } else { :misses }
@@ -225,8 +248,8 @@ pub proof fn doubt_never_turns_a_verdict(
   }
 }
 
-proof fn truth_is_bounded(name: Str, logged: [Incident], truth: [Incident], target: Int) {
-  require may_be_truth(truth, logged)
+proof fn truth_is_bounded(name: Str, logged: [Incident], truth: [Incident], target: Positive) {
+  require may_be_truth(truth, logged, target)
 
   spec counts = tally(logged.filter(incident => incident.district == name), target)
   spec late = reached_late(name, truth, target)

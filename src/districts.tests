@@ -90,3 +90,13 @@ test "a verdict stands just until the district's own incidents in doubt could tu
   expect verdict_with_lost(30, 20, 150) == :in_doubt(150)
   expect verdict_with_lost(93, 7, 50) == :too_close and verdict_with_lost(49, 0, 50) is none
 }
+
+test "a trip that lacks seconds is in doubt if it's under a minute from the target, either way" {
+  seconds = each(0, 180, 181, 240, 299, 300)
+  exact = incidents_in("West", List.filled(50, seconds))
+  rough = exact.map(it => Incident { ..it, lacks_seconds: true })
+  plain = judge_all(exact, Set(), usual)[0].finding else panic("there are 50")
+  expect plain.verdict == if seconds <= 240 { :meets } else { :misses }
+  expect judge_all(rough, Set(), usual)[0].finding
+    == if 180 < seconds < 300 { Finding { ..plain, verdict: :in_doubt(50) } } else { plain }
+}

@@ -35,10 +35,20 @@ fn pick_cells(cells: [Text], places: [Size]) -> Row {
   Row { incident, district, unit, unit_type, en_route, arrived, canceled, distance }
 }
 
-type Response { district: Text, runs: List<Run> = [], date: Date? = none }
+type Response {
+  district: Text,
+  runs: List<Run> = [],
+  date: Date? = none,
+  lacks_seconds: Bool = false,
+}
 
-// The date is the earliest day of any time on its engines' rows, even a canceled engine's.
-pub data Incident { id: Text, district: Text, outcome: Outcome, date: Date? = none }
+pub data Incident {
+  id: Text,
+  district: Text,
+  outcome: Outcome,
+  date: Date? = none,  // the earliest day of any time on its engines' rows, even a canceled one's
+  lacks_seconds: Bool = false,  // if any of those rows has an en route time or arrival with none
+}
 
 // All the rows read so far. An incident's rows may be anywhere in any of the files.
 pub type Dispatches {
@@ -166,6 +176,10 @@ spec fn runs_of(responses: Map<Text, Response>, id: Str) -> [Run] {
 
 spec fn is_bad_time(cell: Str) -> Bool { not cell.is_empty() and stamps.parse(cell) is none }
 
+spec fn is_rough_time(cell: Str) -> Bool {
+  stamps.parse(cell) is not none and not stamps.has_seconds(cell)
+}
+
 spec fn is_bad_recall(cell: Str) -> Bool {
   is_flag = cell.lower_ascii() is "" | "no" | "n" | "false" | "0" | "yes" | "y" | "true" | "1"
   not is_flag and stamps.parse(cell) is none
@@ -232,6 +246,14 @@ fn Dispatches.add_row(edit self, row: Row, line: Int) {
         or (added.arrived is some(at) and added.departure is some(left) and at <= left.at))
   }
 
+  // An incident lacks seconds from the first of its engines' rows that does, canceled or not.
+  claim if succeeds and not is_other {
+    @responses.get(row.incident)?.lacks_seconds
+      == (((old @responses).get(row.incident)?.lacks_seconds else false)
+        or is_rough_time(row.en_route)
+        or is_rough_time(row.arrived))
+  }
+
   unit_type = unicode.name_key(row.unit_type)
   if not @engine_types.has(unit_type) {
     if not row.district.is_empty() { @other_districts.add(row.district) }
@@ -282,6 +304,9 @@ fn Dispatches.add_row(edit self, row: Row, line: Int) {
 
   response.runs.push(run)
   response.date = earliest([response.date, en_route?.date, arrival?.date, recall.date()])
+  response.lacks_seconds = response.lacks_seconds
+    or (en_route is not none and not stamps.has_seconds(row.en_route))
+    or (arrival is not none and not stamps.has_seconds(row.arrived))
   if complaint is some(message) { @bad_rows.push(BadLog { line, message }) }
 }
 
@@ -419,6 +444,7 @@ pub fn Dispatches.incidents(self) -> List<Incident> {
       and incident.district == response.district
       and incident.outcome == outcome(response.runs)
       and incident.date == response.date
+      and incident.lacks_seconds == response.lacks_seconds
   }
 
   @responses.map((id, response) => Incident {
@@ -426,6 +452,7 @@ pub fn Dispatches.incidents(self) -> List<Incident> {
     district: response.district,
     outcome: outcome(response.runs),
     date: response.date,
+    lacks_seconds: response.lacks_seconds,
   })
 }
 

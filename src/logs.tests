@@ -253,6 +253,35 @@ test "the date matches a simple model" (
     == (days.min().map(day => "2026-07-0{day}") else "undated")
 }
 
+// Takes the en route, arrived and canceled cells of each engine's row.
+fn lacks_seconds(engines: [Text]) -> Bool {
+  rows = engines.map(cells => "1,North,E1,engine,{cells},\n").join("")
+  medic = "1,North,M1,medic,2026-03-01 14:00,2026-03-01 14:01,,\n"
+  load_past_bad_cells(header + medic + rows, "UTC").incidents()[0].lacks_seconds
+}
+
+test "a time has seconds only if they're written, whatever its form or offset" {
+  (clock, has_seconds) =
+    each(("14", false), ("14:06", false), ("14:06:00", true), ("14:06:00.5", true))
+  offset = each("Z[GMT+08:00]", "+01:00", "-05:00")
+  usual = "{each("2026-03-01 ", "2026-03-01T", "2026-W09-7t", "2026-060T")}{clock}"
+  basic = "20260301T{clock.replace(":", "")}{offset}"
+  var cells: List<Text> = [usual + offset, "{usual} {offset}", basic]
+  if clock.has(':') { cells.extend([usual, "{usual}+0100"]) }
+  for cell in cells {
+    expect stamps.parse(cell) is not none
+    expect lacks_seconds(["{cell},,"]) != has_seconds and lacks_seconds([",{cell},"]) != has_seconds
+  }
+}
+
+test "an incident lacks seconds if any engine's en route time or arrival does" {
+  rough = "2026-03-01 14:06"
+  var rows: List<Text> = ["{times},", ",,{rough}", "2026-03-01 14:6O,N/A,", ",,"]
+  expect not lacks_seconds(rows)
+  rows.insert(each(0..5), each("{rough},,yes", ",{rough},", "{rough},?,?"))
+  expect lacks_seconds(rows)
+}
+
 test "a cancellation is a flag or a time" {
   expect outcome_of("{times},{each("Yes", "y", "TRUE", "1", "2026-03-01 23:59")},2")
     == :gap(:canceled)
@@ -481,8 +510,8 @@ test "a bad row's line counts from the top of its file, past any repeated header
 
 test "any time that can be read in a bad row dates its incident" {
   (cells, date) = each(
-    ("2026-03-01 10:00,?,?", some(march_first)),
-    ("?,2026-03-01 10:00,?", some(march_first)),
+    ("2026-03-01 10:00:00,?,?", some(march_first)),
+    ("?,2026-03-01 10:00:00,?", some(march_first)),
     ("?,?,2026-03-01 10:00", some(march_first)),
     ("?,2026-03-01 25:00,?", none),
   )

@@ -11,6 +11,16 @@ pub fn parse(cell: Str) -> zone.ParsedTime? {
   if cell.has(':') { zone.parse_iso8601(cell) } else { none }
 }
 
+const after_date = ascii_set("Tt ")
+const in_clock = ascii_set("0123456789:")
+
+// Says whether a time that `parse` accepts is written with its seconds. An offset has a colon too,
+// and a time needn't, so this counts the digits from the end of the date to whatever follows them.
+pub fn has_seconds(cell: Str) -> Bool {
+  start = (cell.find_in(after_date) else return false) + 1
+  cell.bytes[start..cell.skip(start, in_clock)].count(byte => byte.is_digit()) == 6
+}
+
 const utc = zone.Zone.new_utc()
 
 // With no zone, the date and hour are those that are written, and the clocks never change.
