@@ -1701,3 +1701,38 @@ test "whatever seconds a log leaves out, a verdict agrees with the true trips" (
     }
   })
 }
+
+test "an incident number that's used again stops the run" with scenarios {
+  first = "1,North,E1,engine,2025-03-01 14:00:00,2025-03-01 14:03:00,,1\n"
+  second = """
+    2,North,E1,engine,2026-03-01 09:00:00,2026-03-01 09:02:00,,1
+    1,North,E1,engine,2026-03-01 14:00:00,2026-03-01 14:09:00,,1
+    """
+  options = each("", "--keep-going --from 2026-01-01 --trips", "--to 2020-01-01")
+  (files, place) = each(("a.csv b.csv", "b.csv:3"), ("b.csv a.csv", "a.csv:2"))
+  stderr = "firetimes: {place}: incident 1 has en route times more than 30 days apart, "
+    + "but each incident needs a name of its own\n"
+  with_tool(() => {
+    write_file("a.csv", header + first)
+    write_file("b.csv", header + second)
+    expect run_command("{files} {options}") == CommandResult { exit_code: 1, stderr }
+  })
+}
+
+test "exactly 30 days, a far arrival or another unit's row doesn't stop the run" with scenarios {
+  rows = """
+    A,North,E1,engine,2026-03-01 14:00:00,2026-03-01 14:03:00,,1
+    A,North,E2,engine,2026-03-31 14:00:00,2026-03-31 14:09:00,,2
+    B,North,E1,engine,2026-03-01 15:00:00,2026-04-10 15:00:00,,1
+    C,North,E1,engine,2026-03-01 16:00,2026-03-01 16:04,,1
+    C,North,M1,medic,2025-03-01 16:00:00,2025-03-01 16:02:00,,1
+    """
+  stdout = """
+    incident,district,unit,hour,distance,seconds,left_out
+    A,North,E1,14,1,180,
+    B,North,E1,15,1,3456000,
+    C,North,E1,16,1,240,
+
+    """
+  with_tool(() => expect run_command("- --trips", input: header + rows) == CommandResult { stdout })
+}
