@@ -41,6 +41,14 @@ type Response {
   date: Date? = none,
   lacks_seconds: Bool = false,
 }
+  // Calls that are more than 30 days apart are never taken for one incident.
+  claim every one in @runs {
+    every other in @runs { not is_long_after(one, other) }
+  }
+
+spec fn is_long_after(one: Run, other: Run) -> Bool {
+  one.departure is some(later) and other.departure is some(earlier) and later.at - earlier.at > 720h
+}
 
 pub data Incident {
   id: Text,
