@@ -68,6 +68,8 @@ None.
 - Spaces of any kind around a cell are ignored, and so are blank rows.
 - With `--zone`, a time in the hour that repeats is read so as to make its own row's trip shortest.
   A row that then fits in either hour is put where its incident's engines set out closest together.
+- For the 30 days between an incident's en route times, one that fits in either repeated hour is
+  taken to be in the first.
 - A later header that's skipped names no district, and isn't counted. One that names any of the
   eight columns twice stops the run.
 - A time's day goes by the same clock as its hour. So 24:00 is on the next day, and a time that the

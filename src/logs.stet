@@ -40,14 +40,45 @@ type Response {
   runs: List<Run> = [],
   date: Date? = none,
   lacks_seconds: Bool = false,
+  starts: Span? = none,  // the earliest and latest en route times
 }
   // Calls that are more than 30 days apart are never taken for one incident.
   claim every one in @runs {
     every other in @runs { not is_long_after(one, other) }
   }
 
+  claim every run in @runs {
+    if run.departure is some(left) { @starts is some(span) and span.first <= left.at <= span.last }
+  }
+
+  claim if @starts is some(span) {
+    @runs.any(run => run.departure?.at == span.first)
+      and @runs.any(run => run.departure?.at == span.last)
+  }
+
+data Span { first: Moment, last: Moment }
+
 spec fn is_long_after(one: Run, other: Run) -> Bool {
   one.departure is some(later) and other.departure is some(earlier) and later.at - earlier.at > 720h
+}
+
+const max_days_apart = 30
+
+// Returns false if the run set out too long before or after another to be part of this incident.
+fn Response.add_run(edit self, take run: Run) -> Bool {
+  spec added = old run
+  spec before = old @runs
+  claim result != before.any(other => is_long_after(added, other) or is_long_after(other, added))
+  claim @runs == if result { before + [added] } else { before }
+
+  if run.departure?.at is some(at) {
+    span = Span { first: min(at, @starts?.first else at), last: max(at, @starts?.last else at) }
+    if span.last - span.first > 24h * max_days_apart { return false }
+    @starts = span
+  }
+
+  @runs.push(run)
+  true
 }
 
 pub data Incident {
@@ -310,7 +341,13 @@ fn Dispatches.add_row(edit self, row: Row, line: Int) {
     }
   }
 
-  response.runs.push(run)
+  if not response.add_run(run) {
+    fail BadRow {
+      message: "incident {row.incident} has en route times more than {max_days_apart} days apart, "
+        + "but each incident needs a name of its own",
+    }
+  }
+
   response.date = earliest([response.date, en_route?.date, arrival?.date, recall.date()])
   response.lacks_seconds = response.lacks_seconds
     or (en_route is not none and not stamps.has_seconds(row.en_route))

@@ -647,3 +647,39 @@ test "joined exports give the same answer as separate files, or are refused" (
   // They aren't refused if the eight columns stay put, and each is named once.
   if exports.all(export => export.oddity is none and export.extra < 3) { expect joined is not none }
 }
+
+type Days = Int where 0 <= it <= 4
+
+// A row's en route time is so many times 15 days in, and perhaps a microsecond more.
+data Spaced { is_second: Bool, days: Days?, is_after: Bool, is_canceled: Bool, is_garbled: Bool }
+
+test "a log is refused at the first row that's over 30 days from another of its incident" (
+  rows: List<Spaced>,
+) {
+  var text = copy header, seen = List<(Bool, Moment)>(), line: Int? = none
+  for n, row in rows {
+    left = row.days.map(days => Moment.epoch() + 360h * days + 1us * Int(row.is_after))
+    cell = left.map(at => "{at}") else if row.is_garbled { "?" } else { "" }
+    arrival = if row.is_garbled { "?" } else { "2026-01-01T00:00Z" }
+    text.add("{row.is_second},North,E{n},engine,{cell},{arrival},{row.is_canceled},\n")
+    at = left else continue
+    is_far = seen.any(((id, other)) => id == row.is_second and max(at - other, other - at) > 720h)
+    if is_far and line is none { line = n + 2 }
+    seen.push((row.is_second, at))
+  }
+
+  var stopped: Int? = none
+  _ = load_past_bad_cells(text) catch e { stopped = e.line }
+  expect stopped == line
+}
+
+test "30 days are 720 hours, even when the clocks change" {
+  (zone_name, last, is_refused) = each(
+    ("UTC", "2026-11-14 14:00:00", false),
+    ("America/Chicago", "2026-11-14 13:00:00", false),
+    ("America/Chicago", "2026-11-14 13:00:01", true),
+  )
+  text = "{header}1,North,E1,engine,2026-10-15 14:00:00,,,\n1,North,E2,engine,{last},,,"
+  expect (load_past_bad_cells(text, zone_name).incidents().size catch _ { 0 })
+    == Int(not is_refused)
+}
