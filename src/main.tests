@@ -1736,3 +1736,38 @@ test "exactly 30 days, a far arrival or another unit's row doesn't stop the run"
     """
   with_tool(() => expect run_command("- --trips", input: header + rows) == CommandResult { stdout })
 }
+
+test "a quicker engine doesn't stand in for a bad row that arrived with it" with scenarios {
+  rows = """
+    A,North,E1,engine,2026-03-01 14:00,2026-03-01 14:06,n0,1
+    A,North,E2,engine,2026-03-01 14:03,2026-03-01 14:06,,2
+    B,North,E1,engine,N/A,2026-03-02 14:06,,1
+    B,North,E2,engine,2026-03-02 14:03,2026-03-02 14:06,,2
+    C,North,E1,engine,2026-03-03 14:04,2026-03-03 14:06,n0,1
+    C,North,E2,engine,2026-03-03 14:03,2026-03-03 14:06,,2
+    D,North,E1,engine,N/A,2026-03-04 14:06,yes,1
+    D,North,E2,engine,2026-03-04 14:03,2026-03-04 14:06,,2
+    E,North,E1,engine,,2026-03-05 14:06,,1
+    E,North,E2,engine,2026-03-05 14:03,2026-03-05 14:06,,2
+    F,North,E1,engine,2026-03-06 14:00,2026-03-06 14:06,,1
+    F,North,E1,engine,2026-03-06 14:00,,n0,1
+    F,North,E2,engine,2026-03-06 14:03,2026-03-06 14:06,,2
+    G,North,E1,engine,2026-03-07 14:00,2026-03-07 14:07,n0,1
+    G,North,E2,engine,2026-03-07 14:03,2026-03-07 14:06,,2
+    """
+  stdout = """
+    incident,district,unit,hour,distance,seconds,left_out
+    A,North,,,,,a row couldn't be read
+    B,North,,,,,a row couldn't be read
+    C,North,E2,14,2,180,
+    D,North,E2,14,2,180,
+    E,North,E2,14,2,180,
+    F,North,,,,,a row couldn't be read
+    G,North,E2,14,2,180,
+
+    """
+  with_tool(() => {
+    ran = run_command("- --keep-going --trips", input: header + rows)
+    expect ran.exit_code == 0 and ran.stdout == stdout
+  })
+}
