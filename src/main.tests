@@ -1383,6 +1383,19 @@ fn rows_of(crew: Crew) -> List<Smudged> {
   })
 }
 
+// Ties are seldom drawn, so each incident is also tried with a quick, sound engine that makes one.
+fn with_ties(crews: [Crew]) -> List<List<Smudged>> {
+  var incidents = crews.map(crew => rows_of(crew))
+  for crew in crews {
+    rows = rows_of(crew)
+    minute = rows.filter_map(it => it.sent.arrived).min() else continue
+    sent = Sent { ..rows[0].sent, unit: :second, left: minute, arrived: minute, canceled: :no }
+    incidents.push(rows + [Smudged { sent, left: 1, arrived: 1, canceled: 1, distance: 1 }])
+  }
+
+  incidents
+}
+
 // Returns the incident's distance, seconds and reason.
 fn listed_cells(rows: [Smudged]) -> List<Text> {
   run_smudged(rows, "--trips").stdout.lines()[1].split(',').map(cell => "{cell}")[4..].map(it => it)
@@ -1392,8 +1405,7 @@ test "past bad cells, the trips match a simple model, in either order" (crews: L
     with scenarios {
   set_time_limit(120s)
   with_tool(() => {
-    for crew in crews {
-      rows = rows_of(crew)
+    for rows in with_ties(crews) {
       seconds = model_smudged_trip(rows)
       listed = listed_cells(rows)
       expect listed[1] == (seconds.map(n => "{n}") else "")
@@ -1404,14 +1416,13 @@ test "past bad cells, the trips match a simple model, in either order" (crews: L
   })
 }
 
-test "whatever its bad cells hid, a trip is that of a first engine that wasn't canceled" (
+test "whatever its bad cells hid, a trip is as long as the true one, and a first engine's" (
   crews: List<Crew>,
 ) with scenarios {
   set_time_limit(120s)
   with_tool(() => {
-    for crew in crews {
+    for drawn in with_ties(crews) {
       // In truth, no engine arrives before it leaves, and a run's rows agree on when it did.
-      drawn = rows_of(crew)
       rows = drawn.map(it => {
         first = drawn
           .filter(other => it.sent.is_same_run(other.sent))
@@ -1426,7 +1437,10 @@ test "whatever its bad cells hid, a trip is that of a first engine that wasn't c
         Smudged { ..it, sent: Sent { ..it.sent, arrived }, distance: 1 }
       })
 
-      number = listed_cells(rows)[0].to_int() else continue
+      listed = listed_cells(rows)
+      number = listed[0].to_int() else continue
+      expect listed[1].to_int() == model_trip(rows.map(it => it.sent))
+
       reached = rows.filter(it => {
         it.sent.arrived is some(minute) and not rows.any(other => {
           it.sent.is_same_run(other.sent)

@@ -119,6 +119,14 @@ pub spec fn made(run: Run, trip: Trip) -> Bool {
     and trip.distance == run.distance
 }
 
+// A garbled en route time may have been any time. A blank one gives no trip to compare.
+spec fn may_exceed(run: Run, seconds: Int) -> Bool {
+  run.garbled.en_route
+    or (run.departure is some(departure)
+      and run.arrived is some(arrived)
+      and (arrived - departure.at).micros() > seconds * 1_000_000)
+}
+
 // If the first engine can't be timed, the second doesn't stand in for it.
 pub fn first_engine(runs: [Run]) -> Outcome {
   // A trip is that of an engine that arrived first and wasn't canceled on the way.
@@ -130,6 +138,13 @@ pub fn first_engine(runs: [Run]) -> Outcome {
   claim if result is :trip(_) {
     every run in runs {
       if run.garbled.arrived and run.departure is none { run.cancellation == :on_the_way }
+    }
+  }
+
+  // No engine that came first took longer, whatever a garbled cell hid.
+  claim if result is :trip(trip) {
+    every run in runs {
+      if came_first(run, runs) { not may_exceed(run, trip.seconds) }
     }
   }
 
