@@ -88,5 +88,7 @@ None.
 - A bad cancellation may have canceled its run, so none of that run's rows gives a trip.
 - A row with a bad en route time may belong to any of its unit's runs, so none that it might cancel
   gives a trip. If its time of cancellation is in the hour that repeats, that's unknown too.
+- Whether a bad row's engine took longer than one that it tied with goes by whole seconds, rounded
+  up. A bad en route time costs such a tie its trip even if both rows are the same unit's.
 - An incident with no trip has the reason `a row couldn't be read` if any of its engines' rows has a
   bad time or cancellation, even if another reason is true too.

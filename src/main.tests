@@ -1358,6 +1358,7 @@ fn model_smudged_trip(engines: [Smudged]) -> Int? {
     })
 
     left = try certain.filter_map(engine => engine.sent.left).min()
+    if there.any(engine => engine.left == 0 or (engine.sent.left else left) < left) { return none }
     return if left <= minute { 60 * (minute - left) } else { none }
   }
 

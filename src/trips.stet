@@ -109,6 +109,14 @@ fn Run.may_be_ahead_of_all(self) -> Bool {
   @garbled.arrived and @departure is none and @cancellation != :on_the_way
 }
 
+// Had its rows been readable, this engine might have arrived then and been the slower of a tie.
+fn Run.may_displace(self, trip: Trip, moment: Moment) -> Bool {
+  @is_garbled()
+    and @arrival() == moment
+    and (@garbled.en_route
+      or (@departure is some(left) and (moment - left.at).micros() > trip.seconds * 1_000_000))
+}
+
 pub spec fn made(run: Run, trip: Trip) -> Bool {
   not run.is_garbled()
     and run.departure is some(departure)
@@ -148,14 +156,20 @@ pub fn first_engine(runs: [Run]) -> Outcome {
     }
   }
 
-  // However long the first engine took, its incident has a trip that's at least that long.
+  // However long the first engine took, its incident has a trip that's at least that long, unless
+  // a garbled row may have come sooner, or have tied with it and taken longer.
   claim every run in runs {
     if came_first(run, runs)
         and not run.is_garbled()
         and not runs.any(other => other.may_be_ahead_of_all())
         and run.departure is some(departure)
         and run.arrived is some(arrived)
-        and departure.at <= arrived {
+        and departure.at <= arrived
+        and not runs.any(other => {
+          other.is_garbled()
+            and got_there(other, arrived)
+            and may_exceed(other, (arrived - departure.at).micros().ceil_div(1_000_000))
+        }) {
       result is :trip(trip) and trip.seconds * 1_000_000 >= (arrived - departure.at).micros()
     }
   }
@@ -170,7 +184,10 @@ pub fn first_engine(runs: [Run]) -> Outcome {
 
   if runs.any(run => run.may_be_ahead_of_all()) { return :gap(:unreadable) }
   earliest = earliest_arrival(runs)
-  if earliest is some(moment) and trip_ending_at(moment, runs) is some(trip) { return :trip(trip) }
+  if earliest is some(moment) and trip_ending_at(moment, runs) is some(trip) {
+    if not runs.any(run => run.may_displace(trip, moment)) { return :trip(trip) }
+  }
+
   if runs.any(run => run.is_garbled()) { return :gap(:unreadable) }
   if runs.all(run => run.is_canceled()) { return :gap(:canceled) }
   :gap(if earliest is none { :no_arrival } else { :untimed })

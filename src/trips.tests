@@ -57,11 +57,24 @@ test "a garbled row gives no trip, and the second engine doesn't stand in for it
   )
   expect first_engine([bad]) == :gap(:unreadable)
   expect first_engine([bad, engine("E2", 0, 101)]) == :gap(:unreadable)
-  expect first_engine([bad, engine("E2", 0, 100)]) == trip_of("E2", 100)
+  expect first_engine([bad, engine("E2", 0, 100)])
+    == if bad.garbled.en_route { :gap(:unreadable) } else { trip_of("E2", 100) }
 
   canceled = Run { ..bad, cancellation: :on_the_way }
   expect first_engine([canceled]) == :gap(:unreadable)
   expect first_engine([canceled, engine("E2", 0, 300)]) == trip_of("E2", 300)
+}
+
+test "a garbled row that ties costs the trip only if it may be slower than every sound one" {
+  sound = [engine("E2", 50, 100), engine("E3", 10, 100)]
+  (left, outcome) = each<(Int?, Outcome)>(
+    (9, :gap(:unreadable)),
+    (10, trip_of("E3", 90)),
+    (101, trip_of("E3", 90)),
+    (none, trip_of("E3", 90)),
+  )
+  bad = Run { ..engine("E1", left, 100), garbled: Garbled { canceled: true } }
+  expect first_engine([sound[0], bad, sound[1]]) == outcome
 }
 
 test "with no en route time, a garbled arrival may have come before any other" {
