@@ -140,11 +140,13 @@ fn first_row(text: Str) -> List<Text> {
   if (reader.next() catch _ { false }) { reader.row } else { [] }
 }
 
-fn column_name(cell: Str) -> Text { unicode.name_key(cell.trim_prefix(byte_order_mark)) }
+fn bare(cell: Str) -> Str { unicode.trim(cell.trim_prefix(byte_order_mark)) }
+
+fn column_name(cell: Str) -> Text { unicode.name_key(bare(cell)) }
 
 fn is_header(cells: [Text]) -> Bool {
-  // Few cells have an underscore, which spares most rows the slower tests.
-  cells.any(cell => cell.has('_') and column_name(cell) == "en_route")
+  // The first test allocates nothing, and spares most rows the second.
+  cells.any(cell => cell.has('_') and bare(cell).equals_no_case_ascii("en_route"))
     and Set.of(cells.map(cell => column_name(cell))).has_all(Set.of(columns))
 }
 
@@ -169,9 +171,7 @@ fn next_header(cells: [Text], edit top: Header?) -> Header {
 // Moves on to the next row that isn't blank, if there is one.
 fn next_row(edit reader: csv.Reader) -> Bool {
   while reader.next() {
-    if reader.row.any(cell => not unicode.trim(cell.trim_prefix(byte_order_mark)).is_empty()) {
-      return true
-    }
+    if reader.row.any(cell => not bare(cell).is_empty()) { return true }
   }
 
   false
