@@ -42,3 +42,26 @@ tr -d , < report | grep -qx "Rows with a cell that couldn't be read: $(grep -c '
 "$PROGRAM" garbled.csv --keep-going --trips 2> named | cut -d, -f1,3,6 > kept_trips
 awk -F, 'NR == FNR { truth[$0]; next } $3 != "" && !($0 in truth) { print "wrong:", $0; exit 1 }' \
   true_trips kept_trips
+
+# Exports that are joined read as one log, unless a later header moves a column.
+awk 'NR == 1 { header = toupper($0) } NR % 100 == 0 { print header } 1' all.csv > joined.csv
+"$PROGRAM" joined.csv --trips | cut -d, -f1,3,6 | cmp - true_trips
+
+# Adds this row to the log, which has to be refused for it.
+expect_refusal() {
+  code=0
+  { cat all.csv; echo "$1"; } | "$PROGRAM" - --keep-going > out 2> report || code=$?
+  [ "$code" -eq 1 ] || { echo "expected exit code 1, but got $code"; exit 1; }
+  expect_line "^firetimes: -:$(($(wc -l < all.csv) + 1)): $2"
+}
+
+expect_refusal incident,district,unit,unit_type,arrived,en_route,canceled,distance '.*separate file'
+expect_refusal "$(grep -m 1 ,engine, all.csv | sed s/2026-/2027-/g)" 'incident F0000001 .* 30 days'
+
+# Kept to the minute, the log can't vouch for a district with many trips near the target.
+sed -E 's/( ..:..):../\1/g' all.csv > minutes.csv
+"$PROGRAM" minutes.csv --compare 2026-07-01 --resamples 100 > report
+expect_line '^Downtown .* meets$'
+expect_line '^Hillcrest .* misses$'
+expect_line '^Northgate .* too close to call: [0-9,]+ in doubt$'
+[ "$(grep -c '^In doubt: ' report)" -eq 1 ] || { echo "doubt isn't explained once"; exit 1; }
