@@ -35,7 +35,7 @@ fn certain_seconds(incident: Incident, target: Positive) -> Int? {
 }
 
 fn tally(incidents: [Incident], target: Positive) -> Tally {
-  claim result.in_doubt == incidents.count(incident => is_open(incident, target))
+  claim result.in_doubt == incidents.count(incident => is_doubtful(incident, target))
 
   Tally {
     on_time: incidents.count(it => certain_seconds(it, target) is some(time) and time <= target),
@@ -210,7 +210,8 @@ proof fn counts_agree(name: Str, incidents: [Incident], target: Int) {
     == reached(name, incidents) - reached_late(name, incidents, target)
 }
 
-spec fn is_open(incident: Incident, target: Int) -> Bool {
+// This says for itself which incidents are in doubt, so that a slip in `is_in_doubt` can't hide.
+spec fn is_doubtful(incident: Incident, target: Int) -> Bool {
   incident.outcome == :gap(:unreadable)
     or (incident.lacks_seconds
       and incident.outcome is :trip(trip)
@@ -223,7 +224,7 @@ spec fn may_be_truth(truth: [Incident], logged: [Incident], target: Int) -> Bool
   truth.size == logged.size and every i, incident in logged {
     truth[i].district == incident.district
       and (truth[i].outcome == incident.outcome
-        or is_open(incident, target)
+        or is_doubtful(incident, target)
         or (incident.lacks_seconds
           and incident.outcome is :trip(shown)
           and truth[i].outcome is :trip(real)

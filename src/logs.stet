@@ -40,13 +40,14 @@ type Response {
   runs: List<Run> = [],
   date: Date? = none,
   lacks_seconds: Bool = false,
-  starts: Span? = none,  // the earliest and latest en route times
+  starts: Span? = none,
 }
   // Calls that are more than 30 days apart are never taken for one incident.
   claim every one in @runs {
     every other in @runs { not is_long_after(one, other) }
   }
 
+  // `starts` reaches just from the earliest of its runs to the latest.
   claim every run in @runs {
     if run.departure is some(left) { @starts is some(span) and span.first <= left.at <= span.last }
   }
