@@ -1071,7 +1071,15 @@ test "a comparison is what the reports and lists for its two sides would give" (
       == List.filled_by(earlier.size, i => model_change_row(earlier[i], later[i]))
 
     together = "{if has_from { from } else { "--from 0000-01-01" }} {to}"
-    expect run_command("- {lenient} {together}", input: input).stdout.ends_with("\n\n{parts[6]}")
+    counts = run_command("- {lenient} {together}", input: input).stdout.split_text("\n\n").last()
+    note = if (earlier + later).any(row => row.ends_with(" in doubt")) {
+      in_doubt_note + "\n"
+    } else {
+      ""
+    }
+
+    expect counts?.replace("{in_doubt_note}\n", "").replace("Intervals use", "{note}Intervals use")
+      == parts[6]
 
     listed = sides.flat_map(((dates, side)) => {
       run_command("- --trips {dates}", input: input).stdout.lines()[1..].map(it => "{it},{side}")
@@ -1672,6 +1680,17 @@ test "each side of a comparison has its own doubts, which leave the findings alo
   with_tool(() => {
     ran = run_command("- --keep-going --target 270 --compare {late}", input: input)
     expect ran.exit_code == 0 and ran.stdout == stdout
+  })
+}
+
+test "doubt is explained just when a verdict that's printed is withheld for it" with scenarios {
+  input = header
+    + to_the_minute(rows_on("2027-12-31", "North", [(240, 1)]))
+    + to_the_minute(rows_on("2028-02-29", "North", [(240, 1)]))
+  with_tool(() => {
+    expect run_command("- {lenient}", input: input).stdout.count(in_doubt_note) == 1
+    expect not run_command("- {lenient} --compare 2028-02-29", input: input).stdout
+      .contains("doubt")
   })
 }
 
