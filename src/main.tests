@@ -118,6 +118,79 @@ test "--engine says which units are engines" with scenarios {
   })
 }
 
+test "the types that --engine names take the place of `engine`, whatever their case"
+    with scenarios {
+  rows = """
+    A,North,P1,PUMPER,2026-03-01 08:00:00,2026-03-01 08:04:00,,2
+    A,North,Q1,quint,2026-03-01 08:00:30,2026-03-01 08:03:00,,1.25
+    B,North,E1,engine,2026-03-01 09:00:00,2026-03-01 09:01:00,,0.5
+    B,North,P1,pumper,2026-03-01 09:00:00,2026-03-01 09:05:00,,3
+    C,South,E2,engine,2026-03-01 10:00:00,2026-03-01 10:02:00,,1
+    """
+  stdout = """
+    incident,district,unit,hour,distance,seconds,left_out
+    A,North,Q1,8,1.25,150,
+    B,North,P1,9,3,300,
+
+    """
+  with_tool(() => {
+    expect run_command("- --engine pumper --engine Quint --trips", input: header + rows)
+      == CommandResult { stdout }
+  })
+}
+
+test "ties, fractions, odd times and rows that disagree each give the trip that the rules say"
+    with scenarios {
+  rows = """
+    A,North,E1,engine,2026-03-01 08:00:00,2026-03-01 08:04:00.001,,1.2346
+    B,North,E1,engine,2026-03-01 09:00:00,2026-03-01 09:00:00,,0
+    C,North,E1,engine,2026-03-01 10:00:00,2026-03-01 10:02:00,2026-03-01 10:02:00,1
+    D,North,E1,engine,2026-03-01 11:05:00,2026-03-01 11:02:00,,1
+    D,North,E2,engine,2026-03-01 11:00:00,2026-03-01 11:06:00,,2
+    E,North,E1,engine,2026-03-01 12:00:00,,,1
+    F,North,E1,engine,2026-03-01 13:02:00,2026-03-01 13:05:00,,1
+    F,North,E2,engine,2026-03-01 12:59:00,2026-03-01 13:05:00,,4
+    G,North,E1,engine,2026-03-01 14:00:00,2026-03-01 14:07:00,,3
+    G,North,E1,engine,2026-03-01 14:00:00,2026-03-01 14:01:00,,1
+    H,North,E1,engine,2026-03-01 15:00:00,2026-03-01 15:03:00,,9999
+    H,North,E1,engine,2026-03-01 15:00:00,2026-03-01 15:03:00,,1.2
+    """
+  stdout = """
+    incident,district,unit,hour,distance,seconds,left_out
+    A,North,E1,8,1.235,241,
+    B,North,E1,9,0,0,
+    C,North,,,,,every engine was canceled
+    D,North,,,,,the first engine has no usable en route time
+    E,North,,,,,no engine arrived
+    F,North,E2,12,4,360,
+    G,North,E1,14,1,60,
+    H,North,E1,15,9999,180,
+
+    """
+  with_tool(() => {
+    expect run_command("- --trips", input: header + rows) == CommandResult { stdout }
+  })
+}
+
+test "a spreadsheet's export is read, and its incidents are listed in order of name"
+    with scenarios {
+  input = [
+    ",,,,,,,,",
+    "Distance,Note,Arrived,En_Route,Canceled,Unit_Type,Unit,District,Incident",
+    `2,"smoke, light",2026-03-01 08:03:10,2026-03-01 08:00:00,no,Engine, E1 ,"Hill, upper",7`,
+    ",,,,,,,,",
+    ",,2026-03-01 23:59:59,2026-03-01 23:55:00,,engine,E2,North,10",
+    "",
+  ].join("\r\n")
+  stdout = """
+    incident,district,unit,hour,distance,seconds,left_out
+    10,North,E2,23,,299,
+    7,"Hill, upper",E1,8,2,190,
+
+    """
+  with_tool(() => expect run_command("- --trips", input: input) == CommandResult { stdout })
+}
+
 test "each district is reported with its verdict" with scenarios {
   expected = """
     Target: 90% of calls reached within 4:00 of travel
@@ -130,6 +203,32 @@ test "each district is reported with its verdict" with scenarios {
 
     """
   with_tool(() => expect run_command("town.csv").stdout.starts_with(expected))
+}
+
+test "--min-incidents is raised to the fewest that can bound the percentile" with scenarios {
+  var input = copy header
+  for (district, count, seconds) in [("East", 35, 240), ("North", 36, 240), ("West", 36, 241)] {
+    for n in 0..count { input.add(row("{district}{n}", district, seconds)) }
+  }
+
+  stdout = """
+    Target: 90% of calls reached within 4:00 of travel
+
+    District  Incidents  Trips  On time  50th  90th  95th  90th, 95% interval  Verdict
+    East             35     35        -     -     -     -                   -  no verdict: under 36 trips
+    North            36     36   100.0%  4:00  4:00  4:00        4:00 to 4:00  meets
+    West             36     36     0.0%  4:01  4:01  4:01        4:01 to 4:01  misses
+
+    No lines were fitted, as no period of the day has enough trips with a distance.
+
+    107 incidents with an engine sent gave 107 trips.
+    Trips with no distance count for their district, but not for the lines: 107.
+    Intervals use 1,000 resamples, with seed 1.
+
+    """
+  with_tool(
+    () => expect run_command("- --min-incidents 5", input: input) == CommandResult { stdout }
+  )
 }
 
 test "a district that was sent no engine is listed" with scenarios {
@@ -288,6 +387,55 @@ test "the periods and the unit can be chosen" with scenarios {
     expect line_of(output, "Base, 12:00-24:00").contains(" 300 1:30 ")
     expect output.contains("4.00 (4.00 to 4.00)")
     expect run_command("town.csv --periods 24").exit_code == 2
+  })
+}
+
+test "a period runs on past midnight, and a district too small for a line is in the department's"
+    with scenarios {
+  var input = header + row("X", "Isle", 90, 18, "1")
+  for (hour, km, seconds, count) in [
+    (7, 1, 90, 20),
+    (7, 2, 150, 20),
+    (7, 3, 210, 20),
+    (6, 1, 150, 20),
+    (6, 2, 210, 20),
+    (6, 3, 270, 40),
+  ] {
+    for n in 0..count {
+      input.add(row("{hour}-{km}-{n}", "North", seconds, hour, "{km}"))
+    }
+  }
+
+  stdout = """
+    Target: 90% of calls reached within 4:00 of travel
+
+    District  Incidents  Trips  On time  90th  99th  90th, 95% interval  Verdict
+    Isle              1      1        -     -     -                   -  no verdict: under 50 trips
+    North           140    140    71.4%  4:30  4:30        4:30 to 4:30  misses
+
+    Fitted lines, with 95% intervals: time = base + seconds per km x distance, up to 3 km
+
+                       Trips                 90th                  99th
+    Seconds per km       141  60.0 (60.0 to 60.0)  60.0 (too few trips)
+    Base, 07:00-19:00     61  0:30 (0:30 to 0:30)  0:30 (too few trips)
+    Base, 19:00-07:00     80  1:30 (1:30 to 1:30)  1:30 (too few trips)
+
+    Reach: how far an engine gets within 4:00, by each district's own 90th percentile line
+
+    District       Seconds per km  Period       Trips                 Base               Reach, km
+    (all)     60.0 (60.0 to 60.0)  07:00-19:00     61  0:30 (0:30 to 0:30)  3.00+ (3.00+ to 3.00+)
+                                   19:00-07:00     80  1:30 (1:30 to 1:30)     2.50 (2.50 to 2.50)
+    North     60.0 (60.0 to 60.0)  07:00-19:00     60  0:30 (0:30 to 0:30)  3.00+ (3.00+ to 3.00+)
+                                   19:00-07:00     80  1:30 (1:30 to 1:30)     2.50 (2.50 to 2.50)
+    Isle has no line, as no period of the day has enough trips with a distance.
+
+    141 incidents with an engine sent gave 141 trips.
+    Intervals use 200 resamples, with seed 7.
+
+    """
+  with_tool(() => {
+    expect run_command("- --periods 19,7 --also 99 --resamples 200 --seed 7", input: input)
+      == CommandResult { stdout }
   })
 }
 
@@ -480,6 +628,43 @@ test "--zone sets the local clock" with scenarios {
     expect run_command("--zone Atlantis small.csv")
       == CommandResult { exit_code: 2, stderr: "firetimes: no time zone is named Atlantis\n" }
   })
+}
+
+test "with --zone, a change of the clocks or an offset changes neither a trip nor who was first"
+    with scenarios {
+  rows = """
+    A,North,E1,engine,2026-03-08 01:58:00,2026-03-08 03:02:00,,1
+    B,North,E1,engine,2026-11-01 01:57:00,2026-11-01 01:02:00,,2
+    B,North,E2,engine,2026-11-01 01:03:00,2026-11-01 01:06:00,,3
+    C,North,E1,engine,2026-07-01T03:00:00Z,2026-06-30 22:03:30,,1
+    """
+  stdout = """
+    incident,district,unit,hour,distance,seconds,left_out
+    A,North,E1,1,1,240,
+    B,North,E1,1,2,300,
+    C,North,E1,22,1,210,
+
+    """
+  with_tool(() => {
+    expect run_command("- --zone America/Chicago --trips", input: header + rows)
+      == CommandResult { stdout }
+  })
+}
+
+test "files with and without offsets need --zone, even with --keep-going" with scenarios {
+  stderr = "firetimes: b.csv:2: some times have a UTC offset and some don't, so --zone is needed\n"
+  with_tool(() => {
+    write_file("a.csv", "{header}A,North,E1,engine,2026-03-01 08:00:00,2026-03-01 08:03:00,,1\n")
+    write_file("b.csv", "{header}B,North,E1,engine,2026-03-01T15:00:00Z,2026-03-01T15:03:00Z,,1\n")
+    expect run_command("a.csv b.csv --keep-going") == CommandResult { exit_code: 1, stderr }
+  })
+}
+
+test "a log that lacks a column is refused, with that column's name" with scenarios {
+  input = header.replace("canceled", "status")
+    + "A,North,E1,engine,2026-03-01 08:00:00,2026-03-01 08:03:00,,1\n"
+  stderr = "firetimes: -:1: there is no column named canceled\n"
+  with_tool(() => expect run_command("-", input: input) == CommandResult { exit_code: 1, stderr })
 }
 
 test "a bad log exits with 1, and a missing one with 2" with scenarios {
