@@ -1,6 +1,6 @@
 // Chooses incidents by their dates. An incident is kept or left out whole.
 import time { Date }
-import ./logs { Incident }
+import ./incidents { Incident }
 
 // Both ends are included, and `compare` is the first day of the later side. With none of the three,
 // even an incident with no date is kept.

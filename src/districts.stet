@@ -1,5 +1,5 @@
 // Judges each district against the target, from its own trips.
-import ./logs { Incident }
+import ./incidents { Incident, trips_of }
 import ./percentiles { is_ascending, is_percentile }
 import ./standards { Positive, Standard }
 import ./trips { Trip }
@@ -106,7 +106,7 @@ fn judge(seconds: [Int], counts: Tally, standard: Standard) -> Finding? {
   }
 }
 
-// This reads the incidents for itself, so that a slip in `logs.trips_of` can't hide.
+// This reads the incidents for itself, so that a slip in `trips_of` can't hide.
 spec fn trips_in(name: Str, incidents: [Incident]) -> [Trip] {
   incidents
     .filter(incident => incident.district == name)
@@ -142,7 +142,7 @@ pub fn judge_all(incidents: [Incident], others: Set<Text>, standard: Standard) -
 
   var districts = List<District>()
   for name, own in by_district(incidents, others) {
-    trips = logs.trips_of(own)
+    trips = trips_of(own)
     finding = judge(trips.map(trip => trip.seconds), tally(own, standard.seconds), standard)
     districts.push(District { name, incident_count: own.size, trips, finding })
   }

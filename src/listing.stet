@@ -2,7 +2,7 @@
 import csv
 import ./dates { Dates }
 import ./figures
-import ./logs { Incident }
+import ./incidents { Incident }
 
 pub fn to_csv(incidents: [Incident], chosen: Dates) -> Text {
   var writer = csv.Writer.for_people(',', line_ending: :lf)

@@ -5,9 +5,10 @@ import unicode
 import zone
 import ./cancellations
 import ./doubts
+import ./incidents { Incident }
 import ./repeated_hour
 import ./stamps { Stamp }
-import ./trips { Cancellation, Distance, Garbled, Outcome, Reading, Run, Trip }
+import ./trips { Cancellation, Distance, Garbled, Outcome, Reading, Run }
 
 pub data BadLog { line: Int, message: Text }
 
@@ -80,14 +81,6 @@ fn Response.add_run(edit self, take run: Run) -> Bool {
 
   @runs.push(run)
   true
-}
-
-pub data Incident {
-  id: Text,
-  district: Text,
-  outcome: Outcome,
-  date: Date? = none,  // the earliest day of any time on its engines' rows, even a canceled one's
-  lacks_seconds: Bool = false,  // if any of those rows has an en route time or arrival with none
 }
 
 // All the rows read so far. An incident's rows may be anywhere in any of the files.
@@ -500,13 +493,4 @@ pub fn Dispatches.incidents(self) -> List<Incident> {
     date: response.date,
     lacks_seconds: response.lacks_seconds,
   })
-}
-
-pub fn trips_of(incidents: [Incident]) -> List<Trip> {
-  claim result.size == incidents.count(incident => incident.outcome is :trip(_))
-  claim every incident in incidents {
-    if incident.outcome is :trip(trip) { result.has(trip) }
-  }
-
-  incidents.filter_map(incident => if incident.outcome is :trip(trip) { trip } else { none })
 }

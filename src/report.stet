@@ -6,7 +6,7 @@ import ./clock { Day }
 import ./dates { Dates, Selection }
 import ./districts { District, Verdict }
 import ./figures { minutes, ordinal, share, signed_minutes }
-import ./logs { Incident }
+import ./incidents { Incident, trips_of }
 import ./model { Model }
 import ./standards { Standard }
 import ./trips { Distance, Gap, MaxDistance, Trip }
@@ -39,7 +39,7 @@ pub fn write(
 
   // The department's lines are those of all their trips within the limit.
   claim before lines(shown, _) {
-    spec kept = within_limit(logs.trips_of(selected.kept), settings.max_distance)
+    spec kept = within_limit(trips_of(selected.kept), settings.max_distance)
     model.fit(kept, settings.day, settings.standard) returns whole and shown == whole
   }
 
@@ -54,7 +54,7 @@ pub fn write(
   chosen = settings.dates.select(incidents, other_districts)
   judged = districts.judge_all(chosen.kept, chosen.other_districts, standard)
   regression = {
-    kept = within_limit(logs.trips_of(chosen.kept), settings.max_distance)
+    kept = within_limit(trips_of(chosen.kept), settings.max_distance)
     fitted = model.fit(kept, settings.day, standard)
     [lines(fitted, settings), reaches(fitted, judged, settings)].join("\n")
   } catch e {
@@ -327,7 +327,7 @@ fn accounting(
   settings: Settings,
 ) -> Text {
   incidents = chosen.kept
-  all_trips = logs.trips_of(incidents)
+  all_trips = trips_of(incidents)
   var text = "{incidents.size.with_noun("incident", "incidents")} with an engine sent gave "
     + "{all_trips.size.with_noun("trip", "trips")}.\n"
   for gap in Gap.all {
