@@ -1,40 +1,14 @@
 // Reads dispatch logs, and gathers their rows into incidents.
-import csv
 import time { Date }
 import unicode
 import zone
 import ./cancellations
 import ./doubts
+import ./exports { Mistake, Row }
 import ./incidents { Incident }
 import ./repeated_hour
 import ./stamps { Stamp }
 import ./trips { Cancellation, Distance, Garbled, Outcome, Reading, Run }
-
-pub data BadLog { line: Int, message: Text }
-
-type BadRow { message: Text }
-
-data Row {
-  incident: Text,
-  district: Text,
-  unit: Text,
-  unit_type: Text,
-  en_route: Text,
-  arrived: Text,
-  canceled: Text,
-  distance: Text,
-}
-
-const columns: List<Text> = [
-  "incident", "district", "unit", "unit_type", "en_route", "arrived", "canceled", "distance",
-]
-
-// `places` says where each of `columns` is among the cells.
-fn pick_cells(cells: [Text], places: [Size]) -> Row {
-  [incident, district, unit, unit_type, en_route, arrived, canceled, distance] =
-    places.map(at => unicode.trim(cells[at])) else panic("each column has a place")
-  Row { incident, district, unit, unit_type, en_route, arrived, canceled, distance }
-}
 
 type Response {
   district: Text,
@@ -83,6 +57,9 @@ fn Response.add_run(edit self, take run: Run) -> Bool {
   true
 }
 
+// An engine's row with a bad cell, which `--keep-going` let off.
+pub data BadRow { line: Int, message: Text }
+
 // All the rows read so far. An incident's rows may be anywhere in any of the files.
 pub type Dispatches {
   engine_types: List<Text>,
@@ -91,7 +68,7 @@ pub type Dispatches {
   responses: Map<Text, Response> = Map(),
   pub readonly other_units: Map<Text, Int> = Map(),  // the rows that were passed over, by type
   pub readonly other_districts: Set<Text> = Set(),   // the districts that those rows name
-  pub readonly bad_rows: List<BadLog> = [],          // the engines' rows that have a bad cell
+  pub readonly bad_rows: List<BadRow> = [],          // the engines' rows that have a bad cell
   has_offsets: Bool? = none,
 }
 
@@ -106,101 +83,7 @@ pub fn Dispatches.new(
 pub fn Dispatches.add_file(edit self, text: Str) {
   claim (old @bad_rows).is_prefix_of(@bad_rows)
 
-  var start = 0, lines_before = 0, top: Header? = none
-  for end in quoted_headers(text) + [text.size] {
-    @add_export(text[start..end], lines_before, edit top)
-    lines_before += text[start..end].count("\n")
-    start = end
-  }
-}
-
-const byte_order_mark = "\u{feff}"
-
-// Finds each later header that has a quote after its byte order mark. The CSV reader only allows
-// that at the start of a text, so each of those exports needs a reader of its own.
-fn quoted_headers(text: Str) -> List<Size> {
-  var found = List<Size>(), at: Size = 0
-  while text[at..].find_bytes("\n{byte_order_mark}\"") is some(offset) {
-    at += offset + 1
-    if is_header(first_row(text[at..])) { found.push(at) }
-  }
-
-  found
-}
-
-// A row that can't be read is no header. It's refused later, in its turn.
-fn first_row(text: Str) -> List<Text> {
-  var reader = csv.reader(text, ',')
-  if (reader.next() catch _ { false }) { reader.row } else { [] }
-}
-
-fn bare(cell: Str) -> Str { unicode.trim(cell.trim_prefix(byte_order_mark)) }
-
-fn column_name(cell: Str) -> Text { unicode.name_key(bare(cell)) }
-
-fn is_header(cells: [Text]) -> Bool {
-  // The first test allocates nothing, and spares most rows the second.
-  cells.any(cell => cell.has('_') and bare(cell).equals_no_case_ascii("en_route"))
-    and Set.of(cells.map(cell => column_name(cell))).has_all(Set.of(columns))
-}
-
-// `places` says where each of `columns` is among its `width` cells.
-data Header { places: List<Size>, width: Size }
-
-fn read_header(cells: [Text]) -> Header {
-  names = cells.map(cell => column_name(cell))
-  Header { places: columns.map(column => find_column(column, names)), width: cells.size }
-}
-
-// Reads the header of an export in a file whose first header is `top`, if it has had one.
-fn next_header(cells: [Text], edit top: Header?) -> Header {
-  if top is none { top = read_header(cells) }
-  if (read_header(cells) catch _ { none }) is some(own) and own.places == top?.places { return own }
-  fail BadRow {
-    message: "this header's columns aren't where the first one has them, "
-      + "so give each export as a separate file",
-  }
-}
-
-// Moves on to the next row that isn't blank, if there is one.
-fn next_row(edit reader: csv.Reader) -> Bool {
-  while reader.next() {
-    if reader.row.any(cell => not bare(cell).is_empty()) { return true }
-  }
-
-  false
-}
-
-fn Dispatches.add_export(edit self, text: Str, lines_before: Int, edit top: Header?) {
-  var reader = csv.reader(text, ',')
-  {
-    var own = next_header(if next_row(edit reader) { reader.row } else { [] }, edit top)
-    while next_row(edit reader) {
-      if is_header(reader.row) {
-        own = next_header(reader.row, edit top)
-      } else if reader.row.size != own.width or reader.row.size != top?.width {
-        fail BadRow { message: "a row has a different number of cells than the header" }
-      } else {
-        @add_row(pick_cells(reader.row, own.places), lines_before + reader.line)
-      }
-    }
-  } catch e {
-    match e {
-      BadRow(bad) => fail BadLog { line: lines_before + reader.line, message: bad.message }
-      csv.ParseError(bad) => fail BadLog {
-        line: lines_before + bad.line,
-        message: "{bad.kind.message()}",
-      }
-    }
-  }
-}
-
-fn find_column(column: Str, names: [Text]) -> Size {
-  if names.count(name => name == column) > 1 {
-    fail BadRow { message: "two columns are named {column}" }
-  }
-
-  names.find(column) else fail BadRow { message: "there is no column named {column}" }
+  exports.each_row(text, (row, line) => @add_row(row, line))
 }
 
 spec fn runs_of(responses: Map<Text, Response>, id: Str) -> [Run] {
@@ -293,8 +176,8 @@ fn Dispatches.add_row(edit self, row: Row, line: Int) {
     return @other_units.increment(unit_type)
   }
 
-  if row.incident.is_empty() { fail BadRow { message: "incident is blank" } }
-  if row.district.is_empty() { fail BadRow { message: "district is blank" } }
+  if row.incident.is_empty() { fail Mistake { message: "incident is blank" } }
+  if row.district.is_empty() { fail Mistake { message: "district is blank" } }
 
   var complaint: Text? = none
   en_route = @read_time("en_route", row.en_route, edit complaint)
@@ -330,13 +213,13 @@ fn Dispatches.add_row(edit self, row: Row, line: Int) {
   edit response =
     @responses.get_or_insert_by(row.incident, () => Response { district: row.district })
   if response.district != row.district {
-    fail BadRow {
+    fail Mistake {
       message: "incident {row.incident} is in both {response.district} and {row.district}",
     }
   }
 
   if not response.add_run(run) {
-    fail BadRow {
+    fail Mistake {
       message: "incident {row.incident} has en route times more than {max_days_apart} days apart, "
         + "but each incident needs a name of its own",
     }
@@ -346,7 +229,7 @@ fn Dispatches.add_row(edit self, row: Row, line: Int) {
   response.lacks_seconds = response.lacks_seconds
     or (en_route is not none and not stamps.has_seconds(row.en_route))
     or (arrival is not none and not stamps.has_seconds(row.arrived))
-  if complaint is some(message) { @bad_rows.push(BadLog { line, message }) }
+  if complaint is some(message) { @bad_rows.push(BadRow { line, message }) }
 }
 
 // A row that's accepted without `--keep-going` has just the same effect with it.
@@ -377,7 +260,7 @@ fn earliest(dates: [Date?]) -> Date? {
 // Stops the run, or else keeps the row's first complaint, which is the one that would have.
 fn Dispatches.bad_cell(self, column: Str, cell: Str, expected: Str, edit complaint: Text?) {
   message = "{column} is \"{cell}\", but has to be {expected}"
-  if not @keeps_going { fail BadRow { message } }
+  if not @keeps_going { fail Mistake { message } }
   if complaint is none { complaint = message }
 }
 
@@ -392,7 +275,7 @@ fn Dispatches.read_time(edit self, column: Str, cell: Str, edit complaint: Text?
 fn Dispatches.place(edit self, parsed: zone.ParsedTime) -> Stamp {
   has_offset = parsed.offset is not none
   if @local is none and @has_offsets == (not has_offset) {
-    fail BadRow { message: "some times have a UTC offset and some don't, so --zone is needed" }
+    fail Mistake { message: "some times have a UTC offset and some don't, so --zone is needed" }
   }
 
   @has_offsets = has_offset

@@ -1,6 +1,9 @@
+import csv
 import tzdata
 
 const header = "incident,district,unit,unit_type,en_route,arrived,canceled,distance\n"
+
+fn cells_of(line: Str) -> List<Text> { line.split(',').map(cell => "{cell}") }
 
 fn load(files: [Text]) -> Dispatches {
   var dispatches = Dispatches.new(["engine", "Quint"])
@@ -307,8 +310,8 @@ type OtherName = Int where 0 <= it < 4
 test "other columns change nothing, wherever they are and whatever they hold" (
   others: List<(u8, OtherName, Text)>,
 ) {
-  var names: List<Text> = header.trim().split(',').map(name => "{name}")
-  var cells: List<Text> = "7,North,E1,engine,{times},,2".split(',').map(cell => "{cell}")
+  var names = cells_of(header.trim())
+  var cells = cells_of("7,North,E1,engine,{times},,2")
   for (place, name, cell) in others {
     at = Int(place) % (names.size + 1)
     names.insert(at, ["", "note", " Note", "unit_id"][name])
@@ -349,7 +352,7 @@ test "a row that repeats its file's header is skipped, however it's written" {
 }
 
 test "a row is a header only if it has all eight names, whatever its other cells hold" {
-  var cells: List<Text> = "{header.trim()},note".split(',').map(cell => "{cell}")
+  var cells = cells_of("{header.trim()},note")
   changed = each(0..9)
   cells[changed] = "other"
   dispatches = load(["{header.trim()},note\n{cells.join(",")}\n"])
@@ -417,8 +420,7 @@ test "no kind of space around a cell matters, nor the case of a type in any alph
     ("camión", "Camio\u{301}n"),
   )
   space = each(" ", "\t", "\u{a0}", "\u{2003}", "\u{202f}", "\u{3000}")
-  var cells: List<Text> =
-    "{header.trim()},7,North,E1,{logged},{times},,2".split(',').map(cell => "{cell}")
+  var cells = cells_of("{header.trim()},7,North,E1,{logged},{times},,2")
   padded = each(0..16)
   cells[padded] = "{space}{cells[padded]}{space}"
 
@@ -614,11 +616,11 @@ fn Export.line(self, take cells: List<Text>, is_heading: Bool) -> Text {
 fn Export.csv(self, number: Int) -> Text {
   var text: Text = if @has_mark { "\u{feff}" } else { "" }
   if @oddity == :blank_first_row { text.add(",,,,,,,,\n") }
-  text.add(@line(columns + [["notes", "remarks", "", "arrived"][@extra]], true))
+  text.add(@line(cells_of("{header.trim()},{["notes", "remarks", "", "arrived"][@extra]}"), true))
   for n, minutes in @minutes {
     left = Moment.epoch() + 1h * n
     row = "{number}-{n},N,E_1,engine,{left},{left + 1m * minutes},,2,smoke"
-    text.add(@line(row.split(',').map(cell => "{cell}"), false))
+    text.add(@line(cells_of(row), false))
   }
 
   if @oddity == :no_last_newline { text.trim_end() } else { text }

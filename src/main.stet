@@ -7,7 +7,7 @@ import tzdata
 import ./clock { Day }
 import ./dates { Dates }
 import ./listing
-import ./logs { BadLog, Dispatches }
+import ./logs { BadRow, Dispatches }
 import ./percentiles { Percent }
 import ./report
 import ./standards { Positive, Standard }
@@ -101,7 +101,7 @@ fn read_logs(options: Options) -> Dispatches {
     named = dispatches.bad_rows.size
     dispatches.add_file(text) catch e {
       name_rows(file, dispatches.bad_rows[named..])
-      fail Failure { exit_code: 1, message: located(file, e) }
+      fail Failure { exit_code: 1, message: located(file, e.line, e.message) }
     }
 
     name_rows(file, dispatches.bad_rows[named..])
@@ -110,14 +110,17 @@ fn read_logs(options: Options) -> Dispatches {
   dispatches
 }
 
-fn located(file: cli.FileOrDash, bad: BadLog) -> Text { "{file.text()}:{bad.line}: {bad.message}" }
+fn located(file: cli.FileOrDash, line: Int, message: Str) -> Text {
+  "{file.text()}:{line}: {message}"
+}
 
 // `Log.line` wouldn't say if a line was lost, and with `--trips` it's all that shows a bad row.
-fn name_rows(file: cli.FileOrDash, rows: [BadLog]) {
+fn name_rows(file: cli.FileOrDash, rows: [BadRow]) {
   claim if succeeds { Stderr.write.calls.size == rows.size }
 
   for bad in rows {
-    if Stderr.write("firetimes: {system.unquoted_line(located(file, bad))}\n") is not :done {
+    if Stderr.write("firetimes: {system.unquoted_line(located(file, bad.line, bad.message))}\n")
+        is not :done {
       fail Failure { exit_code: 3, message: "a row with a bad cell couldn't be named" }
     }
   }
