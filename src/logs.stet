@@ -3,12 +3,12 @@ import time { Date }
 import unicode
 import zone
 import ./cancellations
+import ./cells { Entry }
 import ./doubts
 import ./exports { Mistake, Row }
 import ./incidents { Incident }
 import ./repeated_hour
-import ./stamps { Stamp }
-import ./trips { Cancellation, Distance, Garbled, Outcome, Reading, Run }
+import ./trips { Outcome, Run }
 
 type Response {
   district: Text,
@@ -63,13 +63,11 @@ pub data BadRow { line: Int, message: Text }
 // All the rows read so far. An incident's rows may be anywhere in any of the files.
 pub type Dispatches {
   engine_types: List<Text>,
-  local: zone.Zone?,
-  keeps_going: Bool,
+  reader: cells.Reader,
   responses: Map<Text, Response> = Map(),
   pub readonly other_units: Map<Text, Int> = Map(),  // the rows that were passed over, by type
   pub readonly other_districts: Set<Text> = Set(),   // the districts that those rows name
   pub readonly bad_rows: List<BadRow> = [],          // the engines' rows that have a bad cell
-  has_offsets: Bool? = none,
 }
 
 pub fn Dispatches.new(
@@ -77,7 +75,10 @@ pub fn Dispatches.new(
   take local: zone.Zone? = none,
   keeps_going: Bool = false,
 ) -> Dispatches {
-  Dispatches { engine_types: engine_types.map(name => unicode.name_key(name)), local, keeps_going }
+  Dispatches {
+    engine_types: engine_types.map(name => unicode.name_key(name)),
+    reader: cells.Reader { local, keeps_going },
+  }
 }
 
 pub fn Dispatches.add_file(edit self, text: Str) {
@@ -89,27 +90,6 @@ pub fn Dispatches.add_file(edit self, text: Str) {
 spec fn runs_of(responses: Map<Text, Response>, id: Str) -> [Run] {
   if responses.get(id) is some(response) { response.runs } else { [] }
 }
-
-spec fn is_bad_time(cell: Str) -> Bool { not cell.is_empty() and stamps.parse(cell) is none }
-
-spec fn is_rough_time(cell: Str) -> Bool {
-  stamps.parse(cell) is not none and not stamps.has_seconds(cell)
-}
-
-spec fn is_bad_recall(cell: Str) -> Bool {
-  is_flag = cell.lower_ascii() is "" | "no" | "n" | "false" | "0" | "yes" | "y" | "true" | "1"
-  not is_flag and stamps.parse(cell) is none
-}
-
-spec fn has_bad_time(row: Row) -> Bool {
-  is_bad_time(row.en_route) or is_bad_time(row.arrived) or is_bad_recall(row.canceled)
-}
-
-spec fn is_bad_distance(cell: Str) -> Bool {
-  not cell.is_empty() and not (cell.to_float() is some(number) and 0.0 <= number <= 20_000.0)
-}
-
-spec fn has_bad_cell(row: Row) -> Bool { has_bad_time(row) or is_bad_distance(row.distance) }
 
 fn Dispatches.add_row(edit self, row: Row, line: Int) {
   // An engine's row stops the run or adds one run to its own incident, whatever its times are.
@@ -136,8 +116,8 @@ fn Dispatches.add_row(edit self, row: Row, line: Int) {
   }
 
   // An engine's row with a bad cell stops the run, or else is noted once. No other row is noted.
-  claim if succeeds and not is_other and has_bad_cell(row) {
-    @keeps_going
+  claim if succeeds and not is_other and cells.has_bad_cell(row) {
+    @reader.keeps_going
       and @bad_rows.size == (old @bad_rows).size + 1
       and (old @bad_rows).is_prefix_of(@bad_rows)
       and @bad_rows.last()?.line == line
@@ -145,29 +125,17 @@ fn Dispatches.add_row(edit self, row: Row, line: Int) {
     @bad_rows == old @bad_rows
   }
 
-  // A bad distance is blank, and only another bad cell keeps the row from giving a trip.
+  // The run that's added has the bad cells that its row has.
   claim if succeeds and not is_other {
     runs_of(@responses, row.incident).last() is some(added)
-      and added.is_garbled() == has_bad_time(row)
-      and added.garbled.en_route == is_bad_time(row.en_route)
-      and (added.garbled.canceled or not is_bad_recall(row.canceled))
-      and (added.distance is none) == (row.distance.is_empty() or is_bad_distance(row.distance))
-  }
-
-  // A bad arrival is never put later than its engine went en route, so no other can overtake it.
-  claim if succeeds and not is_other and is_bad_time(row.arrived) {
-    runs_of(@responses, row.incident).last() is some(added)
-      and added.garbled.arrived
-      and (added.departure is none
-        or (added.arrived is some(at) and added.departure is some(left) and at <= left.at))
+      and cells.allows_for_bad_cells(added, row)
   }
 
   // An incident lacks seconds from the first of its engines' rows that does, canceled or not.
   claim if succeeds and not is_other {
     @responses.get(row.incident)?.lacks_seconds
       == (((old @responses).get(row.incident)?.lacks_seconds else false)
-        or is_rough_time(row.en_route)
-        or is_rough_time(row.arrived))
+        or cells.lacks_seconds(row))
   }
 
   unit_type = unicode.name_key(row.unit_type)
@@ -179,37 +147,7 @@ fn Dispatches.add_row(edit self, row: Row, line: Int) {
   if row.incident.is_empty() { fail Mistake { message: "incident is blank" } }
   if row.district.is_empty() { fail Mistake { message: "district is blank" } }
 
-  var complaint: Text? = none
-  en_route = @read_time("en_route", row.en_route, edit complaint)
-  arrival = @read_time("arrived", row.arrived, edit complaint)
-  recall = @read_recall(row.canceled, edit complaint)
-  has_bad_start = en_route is none and not row.en_route.is_empty()
-  garbled = Garbled {
-    en_route: has_bad_start,
-    arrived: arrival is none and not row.arrived.is_empty(),
-    // Only the en route time could say which of the repeated hours a cancellation is in.
-    canceled: recall is :garbled
-      or (has_bad_start and recall is :at(stamp) and stamp.earlier != stamp.later),
-  }
-
-  on_scene = if garbled.arrived { en_route } else { arrival }
-  arrived = on_scene?.after(en_route?.earlier)
-  departure = en_route?.departure_before(arrived)
-  run = Run {
-    unit: row.unit,
-    departure,
-    arrived,
-    cancellation: if garbled.canceled { :not_canceled } else { recall.after(departure?.at) },
-    distance: @read_distance(row.distance, edit complaint),
-    leeway: stamps.leeway(en_route, on_scene),
-    other_reading: en_route?.other_departure(departure?.at, on_scene).map(left => Reading {
-      left,
-      arrived: on_scene?.after(left),
-      cancellation: recall.after(left),
-    }),
-    garbled,
-  }
-
+  Entry { run, date, lacks_seconds, complaint } = @reader.read(row)
   edit response =
     @responses.get_or_insert_by(row.incident, () => Response { district: row.district })
   if response.district != row.district {
@@ -225,98 +163,25 @@ fn Dispatches.add_row(edit self, row: Row, line: Int) {
     }
   }
 
-  response.date = earliest([response.date, en_route?.date, arrival?.date, recall.date()])
-  response.lacks_seconds = response.lacks_seconds
-    or (en_route is not none and not stamps.has_seconds(row.en_route))
-    or (arrival is not none and not stamps.has_seconds(row.arrived))
+  response.date = cells.earliest([response.date, date])
+  response.lacks_seconds = response.lacks_seconds or lacks_seconds
   if complaint is some(message) { @bad_rows.push(BadRow { line, message }) }
 }
 
 // A row that's accepted without `--keep-going` has just the same effect with it.
 pub fn keeping_going_is_ignored(take strict: Dispatches, row: Row, line: Int) -> ProofOnly<Bool> {
-  require not strict.keeps_going
+  require not strict.reader.keeps_going
   claim succeeds and result
 
-  var lenient = Dispatches { ..strict, keeps_going: true }
+  var lenient = Dispatches { ..strict, reader: cells.Reader { ..strict.reader, keeps_going: true } }
   strict.add_row(row, line) catch _ { return proof_only(true) }
   lenient.add_row(row, line)
-  proof_only(identical(lenient, Dispatches { ..strict, keeps_going: true }))
-}
-
-fn earliest(dates: [Date?]) -> Date? {
-  claim result is none or dates.has(result)
-  claim every date in dates {
-    if date is some(day) { result is some(first) and first <= day }
-  }
-
-  var found: Date? = none
-  for date in dates {
-    if date is some(day) { found = min(day, found else day) }
-  }
-
-  found
-}
-
-// Stops the run, or else keeps the row's first complaint, which is the one that would have.
-fn Dispatches.bad_cell(self, column: Str, cell: Str, expected: Str, edit complaint: Text?) {
-  message = "{column} is \"{cell}\", but has to be {expected}"
-  if not @keeps_going { fail Mistake { message } }
-  if complaint is none { complaint = message }
-}
-
-fn Dispatches.read_time(edit self, column: Str, cell: Str, edit complaint: Text?) -> Stamp? {
-  if cell.is_empty() { return none }
-  if stamps.parse(cell) is some(parsed) { return @place(parsed) }
-  @bad_cell(column, cell, "a time such as 2026-03-01 14:05:30", edit complaint)
-  none
-}
-
-// With no zone, a trip from a time with an offset to one without could be wrong by hours.
-fn Dispatches.place(edit self, parsed: zone.ParsedTime) -> Stamp {
-  has_offset = parsed.offset is not none
-  if @local is none and @has_offsets == (not has_offset) {
-    fail Mistake { message: "some times have a UTC offset and some don't, so --zone is needed" }
-  }
-
-  @has_offsets = has_offset
-  stamps.place(parsed, @local)
-}
-
-// What a `canceled` cell says.
-type Recall = no | yes | at(Stamp) | garbled
-
-fn Recall.after(self, departed: Moment?) -> Cancellation {
-  match self {
-    :no | :garbled => :not_canceled
-    :yes => :on_the_way
-    :at(stamp) => :at(stamp.after(departed))
-  }
-}
-
-fn Recall.date(self) -> Date? {
-  if self is :at(stamp) { stamp.date } else { none }
-}
-
-fn Dispatches.read_recall(edit self, cell: Str, edit complaint: Text?) -> Recall {
-  match cell.lower_ascii() {
-    "" | "no" | "n" | "false" | "0" => :no
-    "yes" | "y" | "true" | "1" => :yes
-    else => {
-      if stamps.parse(cell) is some(parsed) { return :at(@place(parsed)) }
-      @bad_cell("canceled", cell, "yes, no or a time", edit complaint)
-      :garbled
-    }
-  }
-}
-
-fn Dispatches.read_distance(self, cell: Str, edit complaint: Text?) -> Distance? {
-  if cell.is_empty() { return none }
-  if cell.to_float() is some(number) and 0.0 <= number <= 20_000.0 {
-    return (number * 1000.0).round().to_int() else panic("the range was checked")
-  }
-
-  @bad_cell("distance", cell, "a number from 0 to 20000", edit complaint)
-  none
+  proof_only(
+    identical(lenient, Dispatches {
+      ..strict,
+      reader: cells.Reader { ..strict.reader, keeps_going: true },
+    })
+  )
 }
 
 // Cancellations are shared first, since settling may put a run's rows in different hours.

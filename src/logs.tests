@@ -1,5 +1,7 @@
 import csv
 import tzdata
+import ./stamps
+import ./trips { Distance }
 
 const header = "incident,district,unit,unit_type,en_route,arrived,canceled,distance\n"
 
