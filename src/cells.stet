@@ -75,7 +75,7 @@ pub fn Reader.read(edit self, row: Row) -> Entry {
   distance = @read_distance(row.distance, edit complaint)
   Entry {
     run: to_run(row.unit, en_route, arrival, recall, distance),
-    date: earliest([en_route.stamp()?.date, arrival.stamp()?.date, recall.date()]),
+    date: stamps.earliest_date([en_route.stamp()?.date, arrival.stamp()?.date, recall.date()]),
     lacks_seconds: (en_route is :at(_) and not stamps.has_seconds(row.en_route))
       or (arrival is :at(_) and not stamps.has_seconds(row.arrived)),
     complaint,
@@ -114,20 +114,6 @@ fn to_run(unit: Str, en_route: Time, arrival: Time, recall: Recall, distance: Di
 // Only the en route time could say which of the repeated hours a cancellation is in.
 fn is_unknown(recall: Recall, en_route: Time) -> Bool {
   recall is :bad or (en_route is :bad and recall is :at(stamp) and stamp.earlier != stamp.later)
-}
-
-pub fn earliest(dates: [Date?]) -> Date? {
-  claim result is none or dates.has(result)
-  claim every date in dates {
-    if date is some(day) { result is some(first) and first <= day }
-  }
-
-  var found: Date? = none
-  for date in dates {
-    if date is some(day) { found = min(day, found else day) }
-  }
-
-  found
 }
 
 // Stops the run, or else keeps the row's first complaint, which is the one that would have.

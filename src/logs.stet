@@ -1,61 +1,11 @@
-// Reads dispatch logs, and gathers their rows into incidents.
-import time { Date }
+// Gathers the rows of all the logs into incidents, and counts those that are bad or passed over.
 import unicode
 import zone
-import ./cancellations
 import ./cells { Entry }
-import ./doubts
 import ./exports { Mistake, Row }
 import ./incidents { Incident }
-import ./repeated_hour
-import ./trips { Outcome, Run }
-
-type Response {
-  district: Text,
-  runs: List<Run> = [],
-  date: Date? = none,
-  lacks_seconds: Bool = false,
-  starts: Span? = none,
-}
-  // Calls that are more than 30 days apart are never taken for one incident.
-  claim every one in @runs {
-    every other in @runs { not is_long_after(one, other) }
-  }
-
-  // `starts` reaches just from the earliest of its runs to the latest.
-  claim every run in @runs {
-    if run.departure is some(left) { @starts is some(span) and span.first <= left.at <= span.last }
-  }
-
-  claim if @starts is some(span) {
-    @runs.any(run => run.departure?.at == span.first)
-      and @runs.any(run => run.departure?.at == span.last)
-  }
-
-data Span { first: Moment, last: Moment }
-
-spec fn is_long_after(one: Run, other: Run) -> Bool {
-  one.departure is some(later) and other.departure is some(earlier) and later.at - earlier.at > 720h
-}
-
-const max_days_apart = 30
-
-// Returns false if the run set out too long before or after another to be part of this incident.
-fn Response.add_run(edit self, take run: Run) -> Bool {
-  spec added = old run
-  spec before = old @runs
-  claim result != before.any(other => is_long_after(added, other) or is_long_after(other, added))
-  claim @runs == if result { before + [added] } else { before }
-
-  if run.departure?.at is some(at) {
-    span = Span { first: min(at, @starts?.first else at), last: max(at, @starts?.last else at) }
-    if span.last - span.first > 24h * max_days_apart { return false }
-    @starts = span
-  }
-
-  @runs.push(run)
-  true
-}
+import ./responses { Response, max_days_apart, outcome }
+import ./trips { Run }
 
 // An engine's row with a bad cell, which `--keep-going` let off.
 pub data BadRow { line: Int, message: Text }
@@ -92,8 +42,10 @@ spec fn runs_of(responses: Map<Text, Response>, id: Str) -> [Run] {
 }
 
 fn Dispatches.add_row(edit self, row: Row, line: Int) {
+  spec is_other = not (old @engine_types).has(unicode.name_key(row.unit_type))
+
   // An engine's row stops the run or adds one run to its own incident, whatever its times are.
-  claim if succeeds and @engine_types.has(unicode.name_key(row.unit_type)) {
+  claim if succeeds and not is_other {
     spec (before, after) =
       (runs_of(old @responses, row.incident), runs_of(@responses, row.incident))
     after.size == before.size + 1
@@ -101,13 +53,12 @@ fn Dispatches.add_row(edit self, row: Row, line: Int) {
       and @responses.get(row.incident)?.district == row.district
   }
 
-  claim if not @engine_types.has(unicode.name_key(row.unit_type)) { @responses == old @responses }
+  claim if is_other { @responses == old @responses }
   claim every id: Text {
     id == row.incident or @responses.get(id) == (old @responses).get(id)
   }
 
   // Another unit's row can't stop the run, and any district that it names is kept.
-  spec is_other = not (old @engine_types).has(unicode.name_key(row.unit_type))
   claim if is_other { succeeds }
   claim every name: Text {
     @other_districts.has(name)
@@ -148,23 +99,20 @@ fn Dispatches.add_row(edit self, row: Row, line: Int) {
   if row.district.is_empty() { fail Mistake { message: "district is blank" } }
 
   Entry { run, date, lacks_seconds, complaint } = @reader.read(row)
-  edit response =
-    @responses.get_or_insert_by(row.incident, () => Response { district: row.district })
+  edit response = @responses.get_or_insert_by(row.incident, () => Response.new(row.district))
   if response.district != row.district {
     fail Mistake {
       message: "incident {row.incident} is in both {response.district} and {row.district}",
     }
   }
 
-  if not response.add_run(run) {
+  if not response.add(run, date, lacks_seconds) {
     fail Mistake {
       message: "incident {row.incident} has en route times more than {max_days_apart} days apart, "
         + "but each incident needs a name of its own",
     }
   }
 
-  response.date = cells.earliest([response.date, date])
-  response.lacks_seconds = response.lacks_seconds or lacks_seconds
   if complaint is some(message) { @bad_rows.push(BadRow { line, message }) }
 }
 
@@ -173,49 +121,14 @@ pub fn keeping_going_is_ignored(take strict: Dispatches, row: Row, line: Int) ->
   require not strict.reader.keeps_going
   claim succeeds and result
 
-  var lenient = Dispatches { ..strict, reader: cells.Reader { ..strict.reader, keeps_going: true } }
+  var lenient = keeping_going(strict)
   strict.add_row(row, line) catch _ { return proof_only(true) }
   lenient.add_row(row, line)
-  proof_only(
-    identical(lenient, Dispatches {
-      ..strict,
-      reader: cells.Reader { ..strict.reader, keeps_going: true },
-    })
-  )
+  proof_only(identical(lenient, keeping_going(strict)))
 }
 
-// Cancellations are shared first, since settling may put a run's rows in different hours.
-fn outcome(runs: [Run]) -> Outcome {
-  spec settled = repeated_hour.settle(doubts.share(cancellations.share(runs)))
-  claim result == trips.first_engine(settled)
-
-  // A trip is never that of a run that any of its rows shows was canceled on the way, or might
-  // have if it could be read. Nor is it that of a garbled row.
-  claim if result is :trip(trip) {
-    any i, run in runs {
-      trips.made(settled[i], trip)
-        and not trips.was_called_off(run)
-        and not cancellations.is_called_off(run, runs)
-        and not run.is_garbled()
-        and every other in runs { not doubts.may_call_off(other, run) }
-    }
-  }
-
-  trips.first_engine(repeated_hour.settle(doubts.share(cancellations.share(runs))))
-}
-
-// Neither the order of an incident's rows nor a repeated row can change its outcome.
-pub proof fn order_is_ignored(a: [Run], b: [Run]) {
-  require every run in a { b.has(run) }
-  require every run in b { a.has(run) }
-  claim outcome(a) == outcome(b)
-
-  doubts.order_is_ignored(cancellations.share(a), cancellations.share(b))
-  doubts.order_is_ignored(cancellations.share(b), cancellations.share(a))
-  repeated_hour.order_is_ignored(
-    doubts.share(cancellations.share(a)),
-    doubts.share(cancellations.share(b)),
-  )
+fn keeping_going(strict: Dispatches) -> Dispatches {
+  Dispatches { ..strict, reader: cells.Reader { ..strict.reader, keeps_going: true } }
 }
 
 // Lists the incidents to which an engine was sent.

@@ -1,7 +1,8 @@
 import csv
+import time { Date }
 import tzdata
 import ./stamps
-import ./trips { Distance }
+import ./trips { Distance, Outcome }
 
 const header = "incident,district,unit,unit_type,en_route,arrived,canceled,distance\n"
 

@@ -64,3 +64,17 @@ pub fn leeway(en_route: Stamp?, arrived: Stamp?) -> Duration {
   if en_route is some(start) and start.earlier == start.later { return 0s }
   end.later - end.after(en_route?.earlier)
 }
+
+pub fn earliest_date(dates: [Date?]) -> Date? {
+  claim result is none or dates.has(result)
+  claim every date in dates {
+    if date is some(day) { result is some(first) and first <= day }
+  }
+
+  var found: Date? = none
+  for date in dates {
+    if date is some(day) { found = min(day, found else day) }
+  }
+
+  found
+}
