@@ -3,7 +3,7 @@ import time { Date }
 import zone
 import ./exports { Mistake, Row }
 import ./stamps { Stamp }
-import ./trips { Cancellation, Distance, Garbled, Reading, Run }
+import ./trips { Cancellation, Distance, Reading, Run }
 
 pub data Reader {
   local: zone.Zone?,
@@ -46,16 +46,16 @@ pub spec fn lacks_seconds(row: Row) -> Bool {
 
 // A bad distance is blank, and only another bad cell keeps the row from giving a trip.
 pub spec fn allows_for_bad_cells(run: Run, row: Row) -> Bool {
-  run.is_garbled() == has_bad_time(row)
-    and run.garbled.en_route == is_bad_time(row.en_route)
-    and (run.garbled.canceled or not is_bad_recall(row.canceled))
+  run.rests_on_bad_cell() == has_bad_time(row)
+    and run.has_bad_start == is_bad_time(row.en_route)
+    and (run.may_be_canceled or not is_bad_recall(row.canceled))
     and (run.distance is none) == (row.distance.is_empty() or is_bad_distance(row.distance))
     and (cannot_be_overtaken(run) or not is_bad_time(row.arrived))
 }
 
 // A bad arrival is never put later than its engine went en route, so no other can overtake it.
 spec fn cannot_be_overtaken(run: Run) -> Bool {
-  run.garbled.arrived
+  run.has_bad_arrival
     and (run.departure is none
       or (run.arrived is some(at) and run.departure is some(left) and at <= left.at))
 }
@@ -85,21 +85,16 @@ pub fn Reader.read(edit self, row: Row) -> Entry {
 // In the hour that repeats, this takes the readings that make the trip shortest, and keeps the
 // others, for when the incident's other rows are known.
 fn to_run(unit: Str, en_route: Time, arrival: Time, recall: Recall, distance: Distance?) -> Run {
-  garbled = Garbled {
-    en_route: en_route is :bad,
-    arrived: arrival is :bad,
-    canceled: is_unknown(recall, en_route),
-  }
-
   start = en_route.stamp()
-  on_scene = if garbled.arrived { start } else { arrival.stamp() }
+  may_be_canceled = is_unknown(recall, en_route)
+  on_scene = if arrival is :bad { start } else { arrival.stamp() }
   arrived = on_scene?.after(start?.earlier)
   departure = start?.departure_before(arrived)
   Run {
     unit,
     departure,
     arrived,
-    cancellation: if garbled.canceled { :not_canceled } else { recall.after(departure?.at) },
+    cancellation: if may_be_canceled { :not_canceled } else { recall.after(departure?.at) },
     distance,
     leeway: stamps.leeway(start, on_scene),
     other_reading: start?.other_departure(departure?.at, on_scene).map(left => Reading {
@@ -107,7 +102,9 @@ fn to_run(unit: Str, en_route: Time, arrival: Time, recall: Recall, distance: Di
       arrived: on_scene?.after(left),
       cancellation: recall.after(left),
     }),
-    garbled,
+    has_bad_start: en_route is :bad,
+    has_bad_arrival: arrival is :bad,
+    may_be_canceled,
   }
 }
 

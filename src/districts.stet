@@ -25,7 +25,7 @@ data Tally { on_time: Size, late: Size, in_doubt: Size }
 fn is_in_doubt(incident: Incident, target: Positive) -> Bool {
   match incident.outcome {
     :trip(trip) => incident.lacks_seconds and (trip.seconds - target).abs() < 60
-    :gap(gap) => gap == :unreadable
+    :gap(gap) => gap == :bad_row
   }
 }
 
@@ -212,7 +212,7 @@ proof fn counts_agree(name: Str, incidents: [Incident], target: Int) {
 
 // This says for itself which incidents are in doubt, so that a slip in `is_in_doubt` can't hide.
 spec fn is_doubtful(incident: Incident, target: Int) -> Bool {
-  incident.outcome == :gap(:unreadable)
+  incident.outcome == :gap(:bad_row)
     or (incident.lacks_seconds
       and incident.outcome is :trip(trip)
       and target - 60 < trip.seconds < target + 60)

@@ -76,7 +76,7 @@ test "the minimum is raised just until all the trips could hardly be on one side
 }
 
 fn verdict_with_lost(on_time: Size, late: Size, lost: Size) -> Verdict? {
-  unread = Incident { id: "", district: "West", outcome: :gap(:unreadable) }
+  unread = Incident { id: "", district: "West", outcome: :gap(:bad_row) }
   incidents = incidents_in("West", times(on_time, late))
     + List.filled(lost, unread)
     + List.filled(500, Incident { ..unread, outcome: :gap(:untimed) })

@@ -1,6 +1,6 @@
-// Works out what a garbled row means for its incident's other rows, and they for it.
+// Works out what a bad row means for its incident's other rows, and they for it.
 import ./cancellations { Start, reread, start_of }
-import ./trips { Cancellation, Garbled, Run }
+import ./trips { Cancellation, Run }
 
 // In the hour that repeats, either reading of an en route time will do.
 spec fn may_start(run: Run, start: Start) -> Bool {
@@ -14,11 +14,11 @@ spec fn is_same_run(a: Run, b: Run) -> Bool {
 
 // Had `other` been readable, it might have shown that this run was canceled on the way.
 pub spec fn may_call_off(other: Run, run: Run) -> Bool {
-  (other.garbled.canceled and is_same_run(run, other))
-    or (other.garbled.en_route
+  (other.may_be_canceled and is_same_run(run, other))
+    or (other.has_bad_start
       and other.unit == run.unit
       and start_of(run) is not none
-      and (other.garbled.canceled or may_stop(other.cancellation, run)))
+      and (other.may_be_canceled or may_stop(other.cancellation, run)))
 }
 
 spec fn is_in_doubt(run: Run, runs: [Run]) -> Bool {
@@ -26,12 +26,12 @@ spec fn is_in_doubt(run: Run, runs: [Run]) -> Bool {
 }
 
 spec fn arrives_elsewhere(run: Run, runs: [Run]) -> Bool {
-  run.garbled.arrived and any other in runs {
-    other.arrived is not none and not other.garbled.arrived and is_same_run(run, other)
+  run.has_bad_arrival and any other in runs {
+    other.arrived is not none and not other.has_bad_arrival and is_same_run(run, other)
   }
 }
 
-// A row that a garbled one may cancel is as good as garbled itself. A garbled arrival is dropped if
+// A row that a bad one may cancel is marked, and so gives no trip. A bad arrival is dropped if
 // another row of its run gives the arrival.
 pub fn share(take runs: List<Run>) -> List<Run> {
   // No row is lost, and nothing else about it changes.
@@ -41,24 +41,21 @@ pub fn share(take runs: List<Run>) -> List<Run> {
     result[i] == Run {
       ..run,
       arrived: if arrives_elsewhere(run, rows) { none } else { run.arrived },
-      garbled: Garbled { ..run.garbled, canceled: run.garbled.canceled or is_in_doubt(run, rows) },
+      may_be_canceled: run.may_be_canceled or is_in_doubt(run, rows),
     }
   }
 
-  // Without a garbled row, nothing changes at all.
-  claim if rows.all(run => not run.is_garbled()) { result == rows }
+  // Without a bad row, nothing changes at all.
+  claim if rows.all(run => not run.rests_on_bad_cell()) { result == rows }
 
-  if not runs.any(run => run.is_garbled()) { return runs }
-  timed = starts_of(runs.filter(run => run.arrived is not none and not run.garbled.arrived))
-  unsure = starts_of(runs.filter(run => run.garbled.canceled))
-  strays = earliest_by_unit(runs.filter(run => run.garbled.en_route))
+  if not runs.any(run => run.rests_on_bad_cell()) { return runs }
+  timed = starts_of(runs.filter(run => run.arrived is not none and not run.has_bad_arrival))
+  unsure = starts_of(runs.filter(run => run.may_be_canceled))
+  strays = earliest_by_unit(runs.filter(run => run.has_bad_start))
   runs.map(run => Run {
     ..run,
-    arrived: if run.garbled.arrived and has_run(timed, run) { none } else { run.arrived },
-    garbled: Garbled {
-      ..run.garbled,
-      canceled: run.garbled.canceled or has_run(unsure, run) or may_cancel(strays, run),
-    },
+    arrived: if run.has_bad_arrival and has_run(timed, run) { none } else { run.arrived },
+    may_be_canceled: run.may_be_canceled or has_run(unsure, run) or may_cancel(strays, run),
   })
 }
 
@@ -81,18 +78,18 @@ fn has_run(starts: Set<Start>, run: Run) -> Bool {
     or (reread(run) is some(moved) and start_of(moved) is some(other) and starts.has(other))
 }
 
-// A row whose en route time is garbled may belong to any of its unit's runs.
+// A row whose en route time is bad may belong to any of its unit's runs.
 fn earliest_by_unit(runs: [Run]) -> Map<Text, Cancellation> {
   claim every run: Run {
     may_cancel(result, run)
       == (start_of(run) is not none and any other in runs {
-        other.unit == run.unit and (other.garbled.canceled or may_stop(other.cancellation, run))
+        other.unit == run.unit and (other.may_be_canceled or may_stop(other.cancellation, run))
       })
   }
 
   var by_unit = Map<Text, Cancellation>()
   for run in runs {
-    worst: Cancellation = if run.garbled.canceled { :on_the_way } else { run.cancellation }
+    worst: Cancellation = if run.may_be_canceled { :on_the_way } else { run.cancellation }
     by_unit[run.unit] = cancellations.earlier(by_unit.get(run.unit) else :not_canceled, worst)
   }
 

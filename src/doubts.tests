@@ -2,14 +2,13 @@ import ./trips { Departure, Outcome }
 
 fn second(n: Int) -> Moment { Moment.from_seconds(n) }
 
-fn engine(unit: Str, left: Int?, arrived: Int?, garbled: Garbled = Garbled {}) -> Run {
+fn engine(unit: Str, left: Int?, arrived: Int?) -> Run {
   Run {
     unit,
     departure: left.map(n => Departure { at: second(n), hour: 9 }),
     arrived: arrived.map(n => second(n)),
     cancellation: :not_canceled,
     distance: none,
-    garbled,
   }
 }
 
@@ -22,34 +21,33 @@ fn winner(take runs: List<Run>) -> Text {
   }
 }
 
-test "a garbled cancellation keeps its run's other rows from giving a trip, and no other run's" {
-  bad = engine("E1", 0, none, Garbled { canceled: true })
-  expect winner([bad, engine("E1", 0, 100), engine("E2", 0, 300)]) == "unreadable"
+test "a bad cancellation keeps its run's other rows from giving a trip, and no other run's" {
+  bad = Run { ..engine("E1", 0, none), may_be_canceled: true }
+  expect winner([bad, engine("E1", 0, 100), engine("E2", 0, 300)]) == "bad_row"
   expect winner([bad, engine("E1", 0, 400), engine("E2", 0, 300)]) == "E2"
   expect winner([bad, engine("E1", 50, 100)]) == "E1"
   expect winner([Run { ..bad, unit: "" }, engine("", 0, 100)]) == ""
 }
 
-test "a row with a garbled en route time may cancel any of its unit's runs" {
-  stray = engine("E1", none, none, Garbled { en_route: true })
+test "a row with a bad en route time may cancel any of its unit's runs" {
+  stray = Run { ..engine("E1", none, none), has_bad_start: true }
   good = engine("E1", 0, 100)
   bad = each(
     Run { ..stray, cancellation: :on_the_way },
     Run { ..stray, cancellation: :at(second(100)) },
-    Run { ..stray, garbled: Garbled { en_route: true, canceled: true } },
+    Run { ..stray, has_bad_start: true, may_be_canceled: true },
   )
-  expect winner([bad, stray, good]) == "unreadable"
+  expect winner([bad, stray, good]) == "bad_row"
   expect winner([bad, engine("E2", 0, 100)]) == "E2"
   expect winner([Run { ..bad, unit: "" }, engine("", 0, 100)]) == ""
   expect winner([Run { ..stray, cancellation: each(:not_canceled, :at(second(101))) }, good])
     == "E1"
 }
 
-test "another row of its run can give a garbled arrival" {
-  bad = engine("E1", 0, 0, Garbled { arrived: true })
+test "another row of its run can give a bad arrival" {
+  bad = Run { ..engine("E1", 0, 0), has_bad_arrival: true }
   other = engine("E2", 0, 300)
   expect winner([bad, engine("E1", 0, 100), other]) == "E1"
   expect winner([bad, engine("E1", 0, 400), other]) == "E2"
-  expect winner([bad, each(bad, engine("E1", 0, none), engine("E1", 50, 100)), other])
-    == "unreadable"
+  expect winner([bad, each(bad, engine("E1", 0, none), engine("E1", 50, 100)), other]) == "bad_row"
 }

@@ -500,7 +500,7 @@ test "a row with bad cells is noted once, as it would have been refused" {
   has_bad_time = cells[0] == "N/A" or cells[1].ends_with("O") or cells[2] == "maybe"
   expect load_past_bad_cells(text).incidents()[0].outcome
     == if has_bad_time {
-      :gap(:unreadable)
+      :gap(:bad_row)
     } else {
       trip(210, 23, if cells[3] == "2" { 2000 } else { none })
     }
@@ -521,7 +521,7 @@ test "any time that can be read in a bad row dates its incident" {
     ("?,2026-03-01 25:00,?", none),
   )
   expect load_past_bad_cells("{header}1,North,E1,engine,{cells},").incidents()
-    == [Incident { id: "1", district: "North", outcome: :gap(:unreadable), date }]
+    == [Incident { id: "1", district: "North", outcome: :gap(:bad_row), date }]
 }
 
 test "a bad cell hides no other mistake in its row" {
@@ -550,9 +550,9 @@ test "in the repeated hour, a bad row still belongs to its run" {
   expect whole is :trip(_)
   for (cells, expected) in [
     ("2026-11-01 01:58,?,", whole),
-    ("2026-11-01 01:58,?,yes", :gap(:unreadable)),
-    ("2026-11-01 01:58,,?", :gap(:unreadable)),
-    ("?,,2026-11-01 01:58:30", :gap(:unreadable)),
+    ("2026-11-01 01:58,?,yes", :gap(:bad_row)),
+    ("2026-11-01 01:58,,?", :gap(:bad_row)),
+    ("?,,2026-11-01 01:58:30", :gap(:bad_row)),
   ] {
     text = "{header}{good}1,North,E1,engine,{cells},"
     expect load_past_bad_cells(text, "America/Chicago").incidents()[0].outcome == expected
@@ -565,7 +565,7 @@ test "in the repeated hour, a bad row isn't taken as canceled when it may have a
     1,North,E2,engine,2026-11-01 01:55,2026-11-01 01:02,,
     """
   expect load_past_bad_cells(header + rows, "America/Chicago").incidents()[0].outcome
-    == :gap(:unreadable)
+    == :gap(:bad_row)
 }
 
 test "a damaged log is read past its bad cells, or refused, and never crashes" (
@@ -656,7 +656,7 @@ test "joined exports give the same answer as separate files, or are refused" (
 type Days = Int where 0 <= it <= 4
 
 // A row's en route time is so many times 15 days in, and perhaps a microsecond more.
-data Spaced { is_second: Bool, days: Days?, is_after: Bool, is_canceled: Bool, is_garbled: Bool }
+data Spaced { is_second: Bool, days: Days?, is_after: Bool, is_canceled: Bool, is_bad: Bool }
 
 test "a log is refused at the first row that's over 30 days from another of its incident" (
   rows: List<Spaced>,
@@ -664,8 +664,8 @@ test "a log is refused at the first row that's over 30 days from another of its 
   var text = copy header, seen = List<(Bool, Moment)>(), line: Int? = none
   for n, row in rows {
     left = row.days.map(days => Moment.epoch() + 360h * days + 1us * Int(row.is_after))
-    cell = left.map(at => "{at}") else if row.is_garbled { "?" } else { "" }
-    arrival = if row.is_garbled { "?" } else { "2026-01-01T00:00Z" }
+    cell = left.map(at => "{at}") else if row.is_bad { "?" } else { "" }
+    arrival = if row.is_bad { "?" } else { "2026-01-01T00:00Z" }
     text.add("{row.is_second},North,E{n},engine,{cell},{arrival},{row.is_canceled},\n")
     at = left else continue
     is_far = seen.any(((id, other)) => id == row.is_second and max(at - other, other - at) > 720h)

@@ -1469,7 +1469,7 @@ test "nor does it change the lines" with scenarios {
   with_tool(() => expect fanned_report("--keep-going") == fanned_report(""))
 }
 
-// A row as it should have been, and which of its cells were garbled. Most cells are left alone.
+// A row as it should have been, and which of its cells are bad. Most cells are left alone.
 data Smudged { sent: Sent, left: Few, arrived: Few, canceled: Few, distance: Few }
 
 fn Smudged.has_bad_time(self) -> Bool { @left == 0 or @arrived == 0 or @canceled == 0 }

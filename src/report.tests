@@ -85,7 +85,7 @@ fn model_verdict_row(name: Str, incidents: [Incident], choices: Choices) -> Text
     choices.settings().standard.resampling.percentile(times, choices.percent)
 
   // Each incident in doubt is given the trip that would be worst for the verdict.
-  lost = incidents.count(it => it.district == name and it.outcome == :gap(:unreadable))
+  lost = incidents.count(it => it.district == name and it.outcome == :gap(:bad_row))
   is_late = choices.target < low
   worst = (times + List.filled(lost, if is_late { 0 } else { 9999 })).sorted()
   verdict: Text = if low <= choices.target < high {

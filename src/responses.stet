@@ -63,13 +63,13 @@ pub fn outcome(runs: [Run]) -> Outcome {
   claim result == trips.first_engine(settled)
 
   // A trip is never that of a run that any of its rows shows was canceled on the way, or might
-  // have if it could be read. Nor is it that of a garbled row.
+  // have if it could be read. Nor is it that of a bad row.
   claim if result is :trip(trip) {
     any i, run in runs {
       trips.made(settled[i], trip)
         and not trips.was_called_off(run)
         and not cancellations.is_called_off(run, runs)
-        and not run.is_garbled()
+        and not run.rests_on_bad_cell()
         and every other in runs { not doubts.may_call_off(other, run) }
     }
   }

@@ -21,10 +21,7 @@ pub type Cancellation = not_canceled | on_the_way | at(Moment)
 // A row's times, if it went en route at `left`.
 pub data Reading { left: Moment, arrived: Moment?, cancellation: Cancellation }
 
-// Which of a row's cells couldn't be read. Such a row gives no trip, but may still have come first.
-pub data Garbled { en_route: Bool = false, arrived: Bool = false, canceled: Bool = false }
-
-// One engine's response to one incident, as the log has it. If its arrival is garbled, `arrived` is
+// One engine's response to one incident, as the log has it. If its arrival is bad, `arrived` is
 // the soonest that it could have been, which is when it went en route.
 pub data Run {
   unit: Text,
@@ -34,13 +31,17 @@ pub data Run {
   distance: Distance?,
   leeway: Duration = 0s,           // how much later it all may have been, in the hour that repeats
   other_reading: Reading? = none,  // if it could have gone en route in the other of those hours
-  garbled: Garbled = Garbled {},
+  has_bad_start: Bool = false,     // if this row's en route time can't be read
+  has_bad_arrival: Bool = false,   // if this row's arrival can't be read
+  may_be_canceled: Bool = false,   // if a bad cell, on this row or another, may hide a cancellation
 }
 
-pub fn Run.is_garbled(self) -> Bool {
-  claim result == (@garbled.en_route or @garbled.arrived or @garbled.canceled)
+// Such a run gives no trip, but may still have come first.
+pub fn Run.rests_on_bad_cell(self) -> Bool {
+  // Other claims call this too, so they wouldn't notice a slip in it.
+  claim result == (@has_bad_start or @has_bad_arrival or @may_be_canceled)
 
-  @garbled != Garbled {}
+  @has_bad_start or @has_bad_arrival or @may_be_canceled
 }
 
 pub data Trip { unit: Text, seconds: Seconds, hour: Hour, distance: Distance? }
@@ -54,7 +55,7 @@ pub table Gap | reason: Str {
   canceled    | "every engine was canceled"
   no_arrival  | "no engine arrived"
   untimed     | "the first engine has no usable en route time"
-  unreadable  | "a row couldn't be read"
+  bad_row     | "a row couldn't be read"
 }
 
 pub type Outcome = trip(Trip) | gap(Gap)
@@ -78,7 +79,7 @@ fn Run.arrival(self) -> Moment? {
 fn Run.trip(self) -> Trip? {
   departure = try @departure
   arrived = try @arrived
-  if arrived < departure.at or @is_garbled() { return none }
+  if arrived < departure.at or @rests_on_bad_cell() { return none }
   seconds = (arrived - departure.at).micros().ceil_div(1_000_000)
   Trip { unit: @unit, seconds, hour: departure.hour, distance: @distance }
 }
@@ -106,19 +107,19 @@ spec fn came_first(run: Run, runs: [Run]) -> Bool {
 
 // Nothing says how soon this engine arrived, so no other is known to have come before it.
 fn Run.may_be_ahead_of_all(self) -> Bool {
-  @garbled.arrived and @departure is none and @cancellation != :on_the_way
+  @has_bad_arrival and @departure is none and @cancellation != :on_the_way
 }
 
 // Had its rows been readable, this engine might have arrived then and been the slower of a tie.
 fn Run.may_displace(self, trip: Trip, moment: Moment) -> Bool {
-  @is_garbled()
+  @rests_on_bad_cell()
     and @arrival() == moment
-    and (@garbled.en_route
+    and (@has_bad_start
       or (@departure is some(left) and (moment - left.at).micros() > trip.seconds * 1_000_000))
 }
 
 pub spec fn made(run: Run, trip: Trip) -> Bool {
-  not run.is_garbled()
+  not run.rests_on_bad_cell()
     and run.departure is some(departure)
     and run.arrived is some(arrived)
     and 0 <= trip.seconds * 1_000_000 - (arrived - departure.at).micros() < 1_000_000
@@ -127,9 +128,9 @@ pub spec fn made(run: Run, trip: Trip) -> Bool {
     and trip.distance == run.distance
 }
 
-// A garbled en route time may have been any time. A blank one gives no trip to compare.
+// A bad en route time may have been any time. A blank one gives no trip to compare.
 spec fn may_exceed(run: Run, seconds: Int) -> Bool {
-  run.garbled.en_route
+  run.has_bad_start
     or (run.departure is some(departure)
       and run.arrived is some(arrived)
       and (arrived - departure.at).micros() > seconds * 1_000_000)
@@ -142,14 +143,14 @@ pub fn first_engine(runs: [Run]) -> Outcome {
     any run in runs { came_first(run, runs) and made(run, trip) }
   }
 
-  // No engine whose arrival is garbled could have come before it, unless it was called off.
+  // No engine whose arrival is bad could have come before it, unless it was called off.
   claim if result is :trip(_) {
     every run in runs {
-      if run.garbled.arrived and run.departure is none { run.cancellation == :on_the_way }
+      if run.has_bad_arrival and run.departure is none { run.cancellation == :on_the_way }
     }
   }
 
-  // No engine that came first took longer, whatever a garbled cell hid.
+  // No engine that came first took longer, whatever a bad cell hid.
   claim if result is :trip(trip) {
     every run in runs {
       if came_first(run, runs) { not may_exceed(run, trip.seconds) }
@@ -157,16 +158,16 @@ pub fn first_engine(runs: [Run]) -> Outcome {
   }
 
   // However long the first engine took, its incident has a trip that's at least that long, unless
-  // a garbled row may have come sooner, or have tied with it and taken longer.
+  // a bad row may have come sooner, or have tied with it and taken longer.
   claim every run in runs {
     if came_first(run, runs)
-        and not run.is_garbled()
+        and not run.rests_on_bad_cell()
         and not runs.any(other => other.may_be_ahead_of_all())
         and run.departure is some(departure)
         and run.arrived is some(arrived)
         and departure.at <= arrived
         and not runs.any(other => {
-          other.is_garbled()
+          other.rests_on_bad_cell()
             and got_there(other, arrived)
             and may_exceed(other, (arrived - departure.at).micros().ceil_div(1_000_000))
         }) {
@@ -175,20 +176,20 @@ pub fn first_engine(runs: [Run]) -> Outcome {
   }
 
   // An incident with no trip is given the true reason.
-  spec is_readable = runs.all(run => not run.is_garbled())
-  claim (result == :gap(:unreadable)) == (result is :gap(_) and not is_readable)
-  claim (result == :gap(:canceled)) == (is_readable and runs.all(run => was_called_off(run)))
+  spec is_sound = runs.all(run => not run.rests_on_bad_cell())
+  claim (result == :gap(:bad_row)) == (result is :gap(_) and not is_sound)
+  claim (result == :gap(:canceled)) == (is_sound and runs.all(run => was_called_off(run)))
   claim (result is :gap(:canceled | :no_arrival))
-    == (is_readable
+    == (is_sound
       and every run in runs { not (run.arrived is some(moment) and got_there(run, moment)) })
 
-  if runs.any(run => run.may_be_ahead_of_all()) { return :gap(:unreadable) }
+  if runs.any(run => run.may_be_ahead_of_all()) { return :gap(:bad_row) }
   earliest = earliest_arrival(runs)
   if earliest is some(moment) and trip_ending_at(moment, runs) is some(trip) {
     if not runs.any(run => run.may_displace(trip, moment)) { return :trip(trip) }
   }
 
-  if runs.any(run => run.is_garbled()) { return :gap(:unreadable) }
+  if runs.any(run => run.rests_on_bad_cell()) { return :gap(:bad_row) }
   if runs.all(run => run.is_canceled()) { return :gap(:canceled) }
   :gap(if earliest is none { :no_arrival } else { :untimed })
 }
@@ -214,7 +215,7 @@ fn trip_ending_at(moment: Moment, runs: [Run]) -> Trip? {
 
   claim every run in runs {
     if got_there(run, moment)
-        and not run.is_garbled()
+        and not run.rests_on_bad_cell()
         and run.departure is some(departure)
         and departure.at <= moment {
       result is some(trip) and trip.seconds * 1_000_000 >= (moment - departure.at).micros()

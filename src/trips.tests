@@ -49,39 +49,39 @@ test "a tie goes to the slower trip" {
   expect first_engine(runs) == trip_of("E2", 290)
 }
 
-test "a garbled row gives no trip, and the second engine doesn't stand in for it" {
+test "a bad row gives no trip, and the second engine doesn't stand in for it" {
   bad = each(
-    Run { ..engine("E1", none, 100), garbled: Garbled { en_route: true } },
-    Run { ..engine("E1", 100, 100), garbled: Garbled { arrived: true } },
-    Run { ..engine("E1", 0, 100), garbled: Garbled { canceled: true } },
+    Run { ..engine("E1", none, 100), has_bad_start: true },
+    Run { ..engine("E1", 100, 100), has_bad_arrival: true },
+    Run { ..engine("E1", 0, 100), may_be_canceled: true },
   )
-  expect first_engine([bad]) == :gap(:unreadable)
-  expect first_engine([bad, engine("E2", 0, 101)]) == :gap(:unreadable)
+  expect first_engine([bad]) == :gap(:bad_row)
+  expect first_engine([bad, engine("E2", 0, 101)]) == :gap(:bad_row)
   expect first_engine([bad, engine("E2", 0, 100)])
-    == if bad.garbled.en_route { :gap(:unreadable) } else { trip_of("E2", 100) }
+    == if bad.has_bad_start { :gap(:bad_row) } else { trip_of("E2", 100) }
 
   canceled = Run { ..bad, cancellation: :on_the_way }
-  expect first_engine([canceled]) == :gap(:unreadable)
+  expect first_engine([canceled]) == :gap(:bad_row)
   expect first_engine([canceled, engine("E2", 0, 300)]) == trip_of("E2", 300)
 }
 
-test "a garbled row that ties costs the trip only if it may be slower than every sound one" {
+test "a bad row that ties costs the trip only if it may be slower than every sound one" {
   sound = [engine("E2", 50, 100), engine("E3", 10, 100)]
   (left, outcome) = each<(Int?, Outcome)>(
-    (9, :gap(:unreadable)),
+    (9, :gap(:bad_row)),
     (10, trip_of("E3", 90)),
     (101, trip_of("E3", 90)),
     (none, trip_of("E3", 90)),
   )
-  bad = Run { ..engine("E1", left, 100), garbled: Garbled { canceled: true } }
+  bad = Run { ..engine("E1", left, 100), may_be_canceled: true }
   expect first_engine([sound[0], bad, sound[1]]) == outcome
 }
 
-test "with no en route time, a garbled arrival may have come before any other" {
-  bad = Run { ..engine("E1", none, none), garbled: Garbled { arrived: true } }
+test "with no en route time, a bad arrival may have come before any other" {
+  bad = Run { ..engine("E1", none, none), has_bad_arrival: true }
   other = engine("E2", 0, 300)
   expect first_engine([Run { ..bad, cancellation: each(:not_canceled, :at(second(0))) }, other])
-    == :gap(:unreadable)
+    == :gap(:bad_row)
   expect first_engine([Run { ..bad, cancellation: :on_the_way }, other]) == trip_of("E2", 300)
 }
 

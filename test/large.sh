@@ -31,15 +31,15 @@ expect_line '^100,000 incidents with an engine sent'
 "$PROGRAM" moved.csv --from 2026-07-01 > later
 [ "$(sed -n 11,19p report)" = "$(head -n 9 later)" ] || { echo "the later side differs"; exit 1; }
 
-# Garble one row in ten. Each engine's is named and counted, and no incident gains or swaps a trip.
-awk -F, -v OFS=, 'NR % 10 == 0 { $(5 + NR / 10 % 4) = "N/A" } 1' all.csv > garbled.csv
-"$PROGRAM" garbled.csv --keep-going --compare 2026-07-01 > report 2> named
-grep -n ',engine,.*N/A' garbled.csv | cut -d: -f1 > bad_lines
+# Give one row in ten a bad cell. Each engine's is named and counted, and no incident gains or swaps a trip.
+awk -F, -v OFS=, 'NR % 10 == 0 { $(5 + NR / 10 % 4) = "N/A" } 1' all.csv > bad.csv
+"$PROGRAM" bad.csv --keep-going --compare 2026-07-01 > report 2> named
+grep -n ',engine,.*N/A' bad.csv | cut -d: -f1 > bad_lines
 cut -d: -f3 named | cmp - bad_lines
 tr -d , < report | grep -qx "Rows with a cell that couldn't be read: $(grep -c '' bad_lines)\."
 
 "$PROGRAM" all.csv --trips | cut -d, -f1,3,6 > true_trips
-"$PROGRAM" garbled.csv --keep-going --trips 2> named | cut -d, -f1,3,6 > kept_trips
+"$PROGRAM" bad.csv --keep-going --trips 2> named | cut -d, -f1,3,6 > kept_trips
 awk -F, 'NR == FNR { truth[$0]; next } $3 != "" && !($0 in truth) { print "wrong:", $0; exit 1 }' \
   true_trips kept_trips
 
