@@ -23,7 +23,7 @@ pub spec fn is_called_off(run: Run, runs: [Run]) -> Bool {
   }
 }
 
-pub fn share(runs: [Run]) -> List<Run> {
+pub fn cancel_whole_runs(runs: [Run]) -> List<Run> {
   // No row is lost, and none is changed unless a row of its own run cancels it.
   claim result.size == runs.size
   claim every i, run in runs {

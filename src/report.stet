@@ -227,7 +227,7 @@ fn with_interval(estimate: Estimate, show: fn(Int) -> Text) -> Text {
   "{show(estimate.value)} ({show(estimate.low)} to {show(estimate.high)})"
 }
 
-// Resampling understates the doubt about a percentile that its `support` trips can't bound.
+// Resampling understates the uncertainty of a percentile that its `support` trips can't bound.
 fn line_cells(
   estimates: [Estimate],
   support: Size,

@@ -1,7 +1,7 @@
 // Gathers the engines' rows of one incident, and works out what became of it.
 import time { Date }
+import ./bad_cells
 import ./cancellations
-import ./doubts
 import ./repeated_hour
 import ./stamps
 import ./trips { Outcome, Run }
@@ -57,9 +57,15 @@ pub fn Response.add(edit self, take run: Run, date: Date?, lacks_seconds: Bool) 
   true
 }
 
-// Cancellations are shared first, since settling may put a run's rows in different hours.
+// Lets each row bear on the others of its run. This comes before the repeated hour is settled,
+// since that may put a run's rows in different hours.
+fn reconcile(runs: [Run]) -> List<Run> {
+  canceled = cancellations.cancel_whole_runs(runs)
+  bad_cells.drop_replaced_arrivals(bad_cells.mark_possible_cancellations(canceled))
+}
+
 pub fn outcome(runs: [Run]) -> Outcome {
-  spec settled = repeated_hour.settle(doubts.share(cancellations.share(runs)))
+  spec settled = repeated_hour.settle(reconcile(runs))
   claim result == trips.first_engine(settled)
 
   // A trip is never that of a run that any of its rows shows was canceled on the way, or might
@@ -70,11 +76,11 @@ pub fn outcome(runs: [Run]) -> Outcome {
         and not trips.was_called_off(run)
         and not cancellations.is_called_off(run, runs)
         and not run.rests_on_bad_cell()
-        and every other in runs { not doubts.may_call_off(other, run) }
+        and every other in runs { not bad_cells.may_call_off(other, run) }
     }
   }
 
-  trips.first_engine(repeated_hour.settle(doubts.share(cancellations.share(runs))))
+  trips.first_engine(repeated_hour.settle(reconcile(runs)))
 }
 
 // Neither the order of an incident's rows nor a repeated row can change its outcome.
@@ -83,10 +89,21 @@ pub proof fn order_is_ignored(a: [Run], b: [Run]) {
   require every run in b { a.has(run) }
   claim outcome(a) == outcome(b)
 
-  doubts.order_is_ignored(cancellations.share(a), cancellations.share(b))
-  doubts.order_is_ignored(cancellations.share(b), cancellations.share(a))
-  repeated_hour.order_is_ignored(
-    doubts.share(cancellations.share(a)),
-    doubts.share(cancellations.share(b)),
+  reconciling_ignores_order(a, b)
+  reconciling_ignores_order(b, a)
+  repeated_hour.order_is_ignored(reconcile(a), reconcile(b))
+}
+
+proof fn reconciling_ignores_order(a: [Run], b: [Run]) {
+  require every run in a { b.has(run) }
+  require every run in b { a.has(run) }
+  claim every run in reconcile(a) { reconcile(b).has(run) }
+
+  spec (one, other) = (cancellations.cancel_whole_runs(a), cancellations.cancel_whole_runs(b))
+  bad_cells.marking_ignores_order(one, other)
+  bad_cells.marking_ignores_order(other, one)
+  bad_cells.dropping_ignores_order(
+    bad_cells.mark_possible_cancellations(one),
+    bad_cells.mark_possible_cancellations(other),
   )
 }

@@ -12,7 +12,9 @@ fn engine(unit: Str, left: Int?, arrived: Int?) -> Run {
   }
 }
 
-fn outcome_of(take runs: List<Run>) -> Outcome { trips.first_engine(share(runs)) }
+fn outcome_of(take runs: List<Run>) -> Outcome {
+  trips.first_engine(drop_replaced_arrivals(mark_possible_cancellations(runs)))
+}
 
 fn winner(take runs: List<Run>) -> Text {
   match outcome_of(runs) {

@@ -21,7 +21,7 @@ pub spec fn may_call_off(other: Run, run: Run) -> Bool {
       and (other.may_be_canceled or may_stop(other.cancellation, run)))
 }
 
-spec fn is_in_doubt(run: Run, runs: [Run]) -> Bool {
+spec fn may_be_called_off(run: Run, runs: [Run]) -> Bool {
   any other in runs { may_call_off(other, run) }
 }
 
@@ -31,31 +31,45 @@ spec fn arrives_elsewhere(run: Run, runs: [Run]) -> Bool {
   }
 }
 
-// A row that a bad one may cancel is marked, and so gives no trip. A bad arrival is dropped if
-// another row of its run gives the arrival.
-pub fn share(take runs: List<Run>) -> List<Run> {
+// Marks each row whose run a bad row may cancel, so that it gives no trip.
+pub fn mark_possible_cancellations(take runs: List<Run>) -> List<Run> {
   // No row is lost, and nothing else about it changes.
   spec rows = old runs
   claim result.size == rows.size
   claim every i, run in rows {
-    result[i] == Run {
-      ..run,
-      arrived: if arrives_elsewhere(run, rows) { none } else { run.arrived },
-      may_be_canceled: run.may_be_canceled or is_in_doubt(run, rows),
-    }
+    result[i] == Run { ..run, may_be_canceled: run.may_be_canceled or may_be_called_off(run, rows) }
   }
 
-  // Without a bad row, nothing changes at all.
+  // Without a bad cell, nothing changes at all.
   claim if rows.all(run => not run.rests_on_bad_cell()) { result == rows }
 
   if not runs.any(run => run.rests_on_bad_cell()) { return runs }
-  timed = starts_of(runs.filter(run => run.arrived is not none and not run.has_bad_arrival))
   unsure = starts_of(runs.filter(run => run.may_be_canceled))
   strays = earliest_by_unit(runs.filter(run => run.has_bad_start))
   runs.map(run => Run {
     ..run,
-    arrived: if run.has_bad_arrival and has_run(timed, run) { none } else { run.arrived },
     may_be_canceled: run.may_be_canceled or has_run(unsure, run) or may_cancel(strays, run),
+  })
+}
+
+// A bad arrival is dropped if another row of its run gives the arrival.
+pub fn drop_replaced_arrivals(take runs: List<Run>) -> List<Run> {
+  // No row is lost, and nothing else about it changes.
+  spec rows = old runs
+  claim result.size == rows.size
+  claim every i, run in rows {
+    result[i]
+      == Run { ..run, arrived: if arrives_elsewhere(run, rows) { none } else { run.arrived } }
+  }
+
+  // Without a bad arrival, nothing changes at all.
+  claim if rows.all(run => not run.has_bad_arrival) { result == rows }
+
+  if not runs.any(run => run.has_bad_arrival) { return runs }
+  timed = starts_of(runs.filter(run => run.arrived is not none and not run.has_bad_arrival))
+  runs.map(run => Run {
+    ..run,
+    arrived: if run.has_bad_arrival and has_run(timed, run) { none } else { run.arrived },
   })
 }
 
@@ -107,12 +121,20 @@ fn may_stop(cancellation: Cancellation, run: Run) -> Bool {
     or (run.other_reading is some(times) and cancellation.stops(times.arrived))
 }
 
-// What a row becomes doesn't depend on the order of the others, or on any that are repeated.
-pub proof fn order_is_ignored(a: [Run], b: [Run]) {
+// Whether a row is marked doesn't depend on the order of the others, or on any that are repeated.
+pub proof fn marking_ignores_order(a: [Run], b: [Run]) {
   require every run in a { b.has(run) }
   require every run in b { a.has(run) }
-  claim every run in share(a) { share(b).has(run) }
+  claim every run in mark_possible_cancellations(a) { mark_possible_cancellations(b).has(run) }
+
+  prove every run in a { may_be_called_off(run, a) == may_be_called_off(run, b) }
+}
+
+// Nor does whether its arrival is dropped.
+pub proof fn dropping_ignores_order(a: [Run], b: [Run]) {
+  require every run in a { b.has(run) }
+  require every run in b { a.has(run) }
+  claim every run in drop_replaced_arrivals(a) { drop_replaced_arrivals(b).has(run) }
 
   prove every run in a { arrives_elsewhere(run, a) == arrives_elsewhere(run, b) }
-  prove every run in a { is_in_doubt(run, a) == is_in_doubt(run, b) }
 }
