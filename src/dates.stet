@@ -50,12 +50,12 @@ pub fn Dates.sides(self) -> Sides? {
 
 pub data Selection {
   kept: List<Incident>,
-  other_districts: Set<Text>,  // those to list even if none of their incidents is kept
+  also_listed: Set<Text>,  // the districts to list even if none of their incidents is kept
   outside: Size,
   undated: Size,
 }
 
-pub fn Dates.select(self, take incidents: List<Incident>, other_districts: Set<Text>) -> Selection {
+pub fn Dates.select(self, take incidents: List<Incident>, also_listed: Set<Text>) -> Selection {
   // Every incident is in exactly one place, and one that's kept is just as it was.
   spec all = old incidents
   claim result.kept == all.filter(incident => @place(incident.date) == :kept)
@@ -65,12 +65,12 @@ pub fn Dates.select(self, take incidents: List<Incident>, other_districts: Set<T
 
   // No district is lost with its incidents, and none is made up.
   claim every name: Text {
-    result.other_districts.has(name)
-      == (other_districts.has(name)
+    result.also_listed.has(name)
+      == (also_listed.has(name)
         or any incident in all { incident.district == name and @place(incident.date) != :kept })
   }
 
-  var names = copy other_districts
+  var names = copy also_listed
   for incident in incidents {
     if @place(incident.date) != :kept { names.add(incident.district) }
   }
@@ -78,5 +78,5 @@ pub fn Dates.select(self, take incidents: List<Incident>, other_districts: Set<T
   outside = incidents.count(incident => @place(incident.date) == :outside)
   undated = incidents.count(incident => @place(incident.date) == :undated)
   incidents.retain(incident => @place(incident.date) == :kept)
-  Selection { kept: incidents, other_districts: names, outside, undated }
+  Selection { kept: incidents, also_listed: names, outside, undated }
 }

@@ -3,7 +3,7 @@ import unicode
 import zone
 import ./cells { Entry }
 import ./exports { Mistake, Row }
-import ./incidents { Incident }
+import ./incidents { Incident, Logged, RowCounts }
 import ./responses { Response, max_days_apart, outcome }
 import ./trips { Run }
 
@@ -15,9 +15,9 @@ pub type Dispatches {
   engine_types: List<Text>,
   reader: cells.Reader,
   responses: Map<Text, Response> = Map(),
-  pub readonly other_units: Map<Text, Int> = Map(),  // the rows that were passed over, by type
-  pub readonly other_districts: Set<Text> = Set(),   // the districts that those rows name
-  pub readonly bad_rows: List<BadRow> = [],          // the engines' rows that have a bad cell
+  other_units: Map<Text, Int> = Map(),       // the rows that were passed over, by type
+  other_unit_districts: Set<Text> = Set(),   // the districts that those rows name
+  pub readonly bad_rows: List<BadRow> = [],  // the engines' rows that have a bad cell
 }
 
 pub fn Dispatches.new(
@@ -61,8 +61,8 @@ fn Dispatches.add_row(edit self, row: Row, line: Int) {
   // Another unit's row can't stop the run, and any district that it names is kept.
   claim if is_other { succeeds }
   claim every name: Text {
-    @other_districts.has(name)
-      == ((old @other_districts).has(name)
+    @other_unit_districts.has(name)
+      == ((old @other_unit_districts).has(name)
         or (is_other and name == row.district and not name.is_empty()))
   }
 
@@ -91,7 +91,7 @@ fn Dispatches.add_row(edit self, row: Row, line: Int) {
 
   unit_type = unicode.name_key(row.unit_type)
   if not @engine_types.has(unit_type) {
-    if not row.district.is_empty() { @other_districts.add(row.district) }
+    if not row.district.is_empty() { @other_unit_districts.add(row.district) }
     return @other_units.increment(unit_type)
   }
 
@@ -154,4 +154,17 @@ pub fn Dispatches.incidents(self) -> List<Incident> {
     date: response.date,
     lacks_seconds: response.lacks_seconds,
   })
+}
+
+pub fn Dispatches.logged(self) -> Logged {
+  // No incident or district is left out, and every row that had a bad cell is counted.
+  claim result.incidents == @incidents()
+  claim result.other_unit_districts == @other_unit_districts
+  claim result.row_counts.bad == @bad_rows.size
+
+  Logged {
+    incidents: @incidents(),
+    other_unit_districts: @other_unit_districts,
+    row_counts: RowCounts { bad: @bad_rows.size, other_units: @other_units },
+  }
 }

@@ -351,7 +351,7 @@ test "a row that repeats its file's header is skipped, however it's written" {
   joined = load([each(plain, again) + rows.join(again) + again + again.trim_end()])
   expect joined.incidents() == load([plain + rows.join("")]).incidents()
   expect joined.incidents().size == 3
-  expect joined.other_units.is_empty() and joined.other_districts.is_empty()
+  expect joined.other_units.is_empty() and joined.other_unit_districts.is_empty()
 }
 
 test "a row is a header only if it has all eight names, whatever its other cells hold" {
@@ -360,9 +360,9 @@ test "a row is a header only if it has all eight names, whatever its other cells
   cells[changed] = "other"
   dispatches = load(["{header.trim()},note\n{cells.join(",")}\n"])
   if changed < 8 {
-    expect dispatches.other_units.values() == [1] and dispatches.other_districts.size == 1
+    expect dispatches.other_units.values() == [1] and dispatches.other_unit_districts.size == 1
   } else {
-    expect dispatches.other_units.is_empty() and dispatches.other_districts.is_empty()
+    expect dispatches.other_units.is_empty() and dispatches.other_unit_districts.is_empty()
   }
 }
 
@@ -636,7 +636,7 @@ fn answer(files: [Text], keeps_going: Bool) -> (List<Incident>, Map<Text, Int>, 
     read.add_file(file) catch _ { return none }
   }
 
-  (read.incidents(), read.other_units, read.other_districts, read.bad_rows.size)
+  (read.incidents(), read.other_units, read.other_unit_districts, read.bad_rows.size)
 }
 
 type Exports = List<Export> where 2 <= it.size <= 3

@@ -127,54 +127,22 @@ fn name_rows(file: cli.FileOrDash, rows: [BadRow]) {
 }
 
 fn run(options: Options) {
-  // Every incident that was read goes into the report, with every district, or into the list.
-  claim before report.write(shown, _, named, _, _) {
-    last read_logs(_) returned all and shown == all.incidents() and named == all.other_districts
-  }
-
-  claim before report.compare(shown, _, named, _, _) {
-    last read_logs(_) returned all and shown == all.incidents() and named == all.other_districts
-  }
-
+  // All that was read goes into the report, and every incident into the list.
+  claim before report.write(shown, _) { last read_logs(_) returned all and shown == all.logged() }
   claim before listing.to_csv(shown, _) {
     last read_logs(_) returned all and shown == all.incidents()
   }
 
-  // A report counts every row that had a bad cell.
-  claim before report.write(_, _, _, _, count) {
-    last read_logs(_) returned all and count == all.bad_rows.size
-  }
-
-  claim before report.compare(_, _, _, _, count) {
-    last read_logs(_) returned all and count == all.bad_rows.size
-  }
-
   // Each is given the dates that were asked for.
   spec asked = Dates { from: options.from, to: options.to, compare: options.compare }
-  claim before report.write(_, _, _, settings, _) { settings.dates == asked }
-  claim before report.compare(_, _, _, settings, _) { settings.dates == asked }
+  claim before report.write(_, settings) { settings.dates == asked }
   claim before listing.to_csv(_, chosen) { chosen == asked }
 
-  dispatches = read_logs(options)
-  incidents = dispatches.incidents()
+  logged = read_logs(options).logged()
   output = if options.trips {
-    listing.to_csv(incidents, options.dates())
-  } else if options.compare is not none {
-    report.compare(
-      incidents,
-      dispatches.other_units,
-      dispatches.other_districts,
-      options.report_settings(),
-      dispatches.bad_rows.size,
-    )
+    listing.to_csv(logged.incidents, options.dates())
   } else {
-    report.write(
-      incidents,
-      dispatches.other_units,
-      dispatches.other_districts,
-      options.report_settings(),
-      dispatches.bad_rows.size,
-    )
+    report.write(logged, options.report_settings())
   }
 
   io.with_stdout(add => add(output)) catch e {

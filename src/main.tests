@@ -309,12 +309,7 @@ test "every option reaches the report, and so does every default" with scenarios
   dispatches.add_file(log)
   day = Day.read(hours) else panic("they're hours")
   settings = report.Settings { standard, day, distance_unit, max_distance }
-  stdout = report.write(
-    dispatches.incidents(),
-    dispatches.other_units,
-    dispatches.other_districts,
-    settings,
-  )
+  stdout = report.write(dispatches.logged(), settings)
   expect stdout.contains("Fitted lines")
   with_tool(() => expect run_command("- {options}", input: log) == CommandResult { stdout })
 }

@@ -3,10 +3,10 @@ import printf
 import unicode
 import ./changes { Change }
 import ./clock { Day }
-import ./dates { Dates, Selection }
+import ./dates { Dates, Selection, Sides }
 import ./districts { District, Verdict }
 import ./figures { minutes, ordinal, share, signed_minutes }
-import ./incidents { Incident, trips_of }
+import ./incidents { Logged, RowCounts, trips_of }
 import ./model { Model }
 import ./standards { Standard }
 import ./trips { Distance, Gap, MaxDistance, Trip }
@@ -21,24 +21,25 @@ pub data Settings {
   dates: Dates = Dates {},
 }
 
-pub fn write(
-  take incidents: List<Incident>,
-  other_units: Map<Text, Int>,
-  other_districts: Set<Text>,
-  settings: Settings,
-  bad_rows: Size = 0,
-) -> Text {
-  spec selected = settings.dates.select(old incidents, other_districts)
+// Writes a comparison if the dates have a day to compare at, and otherwise the usual report.
+pub fn write(take logged: Logged, settings: Settings) -> Text {
+  spec all = old logged
+  spec sides = settings.dates.sides()
 
-  // The verdicts that are laid out are those of all the kept incidents, by the chosen standard.
+  // Each table of verdicts is that of all the incidents within its dates, by the chosen standard.
+  // So a side's is just what the usual report gives for that side's dates.
   claim before verdicts(shown, shown_standard, shown_dates) {
     shown_standard == settings.standard
-      and shown_dates == settings.dates
-      and shown == districts.judge_all(selected.kept, selected.other_districts, shown_standard)
+      and shown == judge_dates(shown_dates, all, shown_standard)
+      and match sides {
+        some(both) => shown_dates == both.earlier or shown_dates == both.later
+        none => shown_dates == settings.dates
+      }
   }
 
-  // The department's lines are those of all their trips within the limit.
+  // The department's lines are those of all the kept trips within the limit.
   claim before lines(shown, _) {
+    spec selected = settings.dates.select(all.incidents, all.other_unit_districts)
     spec kept = within_limit(trips_of(selected.kept), settings.max_distance)
     model.fit(kept, settings.day, settings.standard) returns whole and shown == whole
   }
@@ -48,11 +49,27 @@ pub fn write(
     every trip in given { (trip.distance else 0) <= settings.max_distance * 1000 }
   }
 
-  claim before accounting(_, _, count, _, _) { count == bad_rows }
+  // The changes that are laid out run from the earlier side's verdicts to the later side's.
+  claim before change_table(shown, _) {
+    sides is some(both)
+      and shown == changes.compare(
+        judge_dates(both.earlier, all, settings.standard),
+        judge_dates(both.later, all, settings.standard),
+      )
+  }
 
+  claim before rows_left_out(shown) { shown == all.row_counts }
+
+  match settings.dates.sides() {
+    some(both) => comparison(logged, both, settings)
+    none => usual_report(logged, settings)
+  }
+}
+
+fn usual_report(take logged: Logged, settings: Settings) -> Text {
   standard = settings.standard
-  chosen = settings.dates.select(incidents, other_districts)
-  judged = districts.judge_all(chosen.kept, chosen.other_districts, standard)
+  chosen = settings.dates.select(take logged.incidents, logged.other_unit_districts)
+  judged = districts.judge_all(chosen.kept, chosen.also_listed, standard)
   regression = {
     kept = within_limit(trips_of(chosen.kept), settings.max_distance)
     fitted = model.fit(kept, settings.day, standard)
@@ -64,66 +81,30 @@ pub fn write(
   [
     verdicts(judged, standard, settings.dates),
     regression,
-    accounting(chosen, other_units, bad_rows, has_doubt(judged), settings),
+    closing_lines(chosen, logged.row_counts, judged, settings),
   ].join("\n")
 }
 
 // Sets the verdicts before a day beside those from it on.
-pub fn compare(
-  incidents: [Incident],
-  other_units: Map<Text, Int>,
-  other_districts: Set<Text>,
-  settings: Settings,
-  bad_rows: Size = 0,
-) -> Text {
-  // Each side's verdicts are those that `write` lays out for its dates.
-  claim before verdicts(shown, shown_standard, shown_dates) {
-    shown_standard == settings.standard
-      and (shown_dates == settings.dates.sides()?.earlier
-        or shown_dates == settings.dates.sides()?.later)
-      and shown == judge_dates(shown_dates, incidents, other_districts, shown_standard)
-  }
-
-  // The changes that are laid out run from the earlier side's verdicts to the later side's.
-  claim before change_table(shown, _) {
-    settings.dates.sides() is some(both)
-      and shown == changes.compare(
-        judge_dates(both.earlier, incidents, other_districts, settings.standard),
-        judge_dates(both.later, incidents, other_districts, settings.standard),
-      )
-  }
-
-  claim before accounting(_, _, count, _, _) { count == bad_rows }
-
+fn comparison(take logged: Logged, sides: Sides, settings: Settings) -> Text {
   standard = settings.standard
-  sides = settings.dates.sides() else panic("there's a day to compare at")
-  earlier = judge_dates(sides.earlier, incidents, other_districts, standard)
-  later = judge_dates(sides.later, incidents, other_districts, standard)
+  earlier = judge_dates(sides.earlier, logged, standard)
+  later = judge_dates(sides.later, logged, standard)
+  chosen = settings.dates.select(take logged.incidents, logged.other_unit_districts)
   [
     verdicts(earlier, standard, sides.earlier),
     verdicts(later, standard, sides.later),
     change_table(changes.compare(earlier, later), standard),
-    accounting(
-      settings.dates.select(incidents, other_districts),
-      other_units,
-      bad_rows,
-      has_doubt(earlier) or has_doubt(later),
-      settings,
-    ),
+    closing_lines(chosen, logged.row_counts, earlier + later, settings),
   ].join("\n")
 }
 
-fn judge_dates(
-  chosen: Dates,
-  incidents: [Incident],
-  other_districts: Set<Text>,
-  standard: Standard,
-) -> List<District> {
-  spec own = chosen.select(incidents, other_districts)
-  claim result == districts.judge_all(own.kept, own.other_districts, standard)
+fn judge_dates(chosen: Dates, logged: Logged, standard: Standard) -> List<District> {
+  spec own = chosen.select(logged.incidents, logged.other_unit_districts)
+  claim result == districts.judge_all(own.kept, own.also_listed, standard)
 
-  side = chosen.select(incidents, other_districts)
-  districts.judge_all(side.kept, side.other_districts, standard)
+  side = chosen.select(logged.incidents, logged.other_unit_districts)
+  districts.judge_all(side.kept, side.also_listed, standard)
 }
 
 fn within_limit(all_trips: [Trip], limit: MaxDistance) -> List<Trip> {
@@ -191,10 +172,6 @@ fn verdict_text(verdict: Verdict) -> Text {
     :too_close => "too close to call"
     :in_doubt(count) => "too close to call: {count.with_commas()} in doubt"
   }
-}
-
-fn has_doubt(judged: [District]) -> Bool {
-  judged.any(district => district.finding?.verdict is some(:in_doubt(_)))
 }
 
 fn change_table(all_changes: [Change], standard: Standard) -> Text {
@@ -318,14 +295,22 @@ fn reach_text(reach: Distance, farthest: Distance) -> Text {
   "{reach / 1000}.{(reach % 1000 / 10).zero_pad(2)}{if reach == farthest { "+" } else { "" }}"
 }
 
-// Says what was left out, so that nothing goes missing unnoticed.
-fn accounting(
+// Says what was left out, so that nothing goes missing unnoticed. `judged` is every row of verdicts
+// that's printed above.
+fn closing_lines(
   chosen: Selection,
-  other_units: Map<Text, Int>,
-  bad_rows: Size,
-  shows_doubt: Bool,
+  row_counts: RowCounts,
+  judged: [District],
   settings: Settings,
 ) -> Text {
+  resampling = settings.standard.resampling
+  incidents_left_out(chosen, settings)
+    + rows_left_out(row_counts)
+    + doubt_note(judged)
+    + "Intervals use {resampling.resamples.with_commas()} resamples, with seed {resampling.seed}.\n"
+}
+
+fn incidents_left_out(chosen: Selection, settings: Settings) -> Text {
   incidents = chosen.kept
   all_trips = trips_of(incidents)
   var text = "{incidents.size.with_noun("incident", "incidents")} with an engine sent gave "
@@ -357,24 +342,27 @@ fn accounting(
     text.add("Incidents with no date were left out: {chosen.undated.with_commas()}.\n")
   }
 
-  if bad_rows > 0 {
-    text.add("Rows with a cell that couldn't be read: {bad_rows.with_commas()}.\n")
+  text
+}
+
+fn rows_left_out(counts: RowCounts) -> Text {
+  var text = ""
+  if counts.bad > 0 {
+    text.add("Rows with a cell that couldn't be read: {counts.bad.with_commas()}.\n")
   }
 
-  if not other_units.is_empty() {
-    kinds = other_units.keys().sorted().map(kind => {
-      "\"{printf.replace_control_chars(kind)}\" ({other_units[kind].with_commas()})"
+  if not counts.other_units.is_empty() {
+    kinds = counts.other_units.keys().sorted().map(kind => {
+      "\"{printf.replace_control_chars(kind)}\" ({counts.other_units[kind].with_commas()})"
     })
 
     text.add("Rows for other types of unit were passed over: {kinds.join(", ")}.\n")
   }
 
-  if shows_doubt {
-    text.add("In doubt: a bad row cost the trip, ")
-    text.add("or times without seconds leave it near the target.\n")
-  }
-
-  resampling = settings.standard.resampling
   text
-    + "Intervals use {resampling.resamples.with_commas()} resamples, with seed {resampling.seed}.\n"
+}
+
+fn doubt_note(judged: [District]) -> Str {
+  if not judged.any(district => district.finding?.verdict is some(:in_doubt(_))) { return "" }
+  "In doubt: a bad row cost the trip, or times without seconds leave it near the target.\n"
 }

@@ -1,5 +1,6 @@
 // These tests read the printed report back, and compare it with the incidents that went in.
 import random
+import ./incidents { Incident }
 import ./percentiles { Percent }
 import ./trips { Trip }
 import ./uncertainty { Confidence, Resampling }
@@ -62,6 +63,11 @@ fn Choices.settings(self) -> Settings {
 
 fn Choices.percents(self) -> List<Percent> { Set.of(@others + [@percent]).keys().sorted() }
 
+fn report_of(take incidents: List<Incident>, settings: Settings) -> Text {
+  row_counts = RowCounts { bad: 0, other_units: Map() }
+  write(Logged { incidents, other_unit_districts: Set(), row_counts }, settings)
+}
+
 // Returns the lines of the table that follows `title`, with single spaces between their words.
 fn table_after(title: Str, report: Str) -> List<Text> {
   rest = report.cut_text(title).1 else return []
@@ -103,7 +109,7 @@ fn model_verdict_row(name: Str, incidents: [Incident], choices: Choices) -> Text
 
 fn check_verdicts(seed: Int, choices: Choices) {
   incidents = town(seed)
-  report = write(incidents, Map(), Set(), choices.settings())
+  report = report_of(incidents, choices.settings())
   rows = table_after("Target:", report)
   expect rows[0].contains(" time {choices.percents().map(it => ordinal(it)).join(" ")} ")
   expect rows[1..] == names.map(name => model_verdict_row(name, incidents, choices))
@@ -172,7 +178,7 @@ fn model_reach_rows(name: Str, own: [Trip], settings: Settings) -> List<Text> {
 
 fn check_lines(seed: Int, choices: Choices) {
   (incidents, settings) = (town(seed), choices.settings())
-  report = write(incidents, Map(), Set(), settings)
+  report = report_of(incidents, settings)
   whole = model.fit(trips_from(incidents), settings.day, settings.standard)
   expect report.contains(", up to {figures.distance(whole.farthest)} km\n")
   expect table_after("Fitted lines", report).filter(row => not row.contains("has too few"))
@@ -213,9 +219,7 @@ test "each period that has no line is named" {
     it.outcome is :trip(trip) and settings.day.period_at(trip.hour) != thin
   })
 
-  expect write(incidents, Map(), Set(), settings)
-      .lines()
-      .filter(line => line.contains("has too few"))
+  expect report_of(incidents, settings).lines().filter(line => line.contains("has too few"))
     == ["{period_names[thin]} has too few trips with a distance for a line."]
 }
 
@@ -252,12 +256,8 @@ test "however few trips a line rests on, a printed 95% interval seldom misses th
   settings = Settings { standard, day: Day.usual(), distance_unit: "km", max_distance: 50 }
   var rng = random.new(1), slope_misses = 0, base_misses = 0
   for _ in 0..30 {
-    report = write(
-      sampled(List.filled(near, 2000) + List.filled(far, 2500), edit rng),
-      Map(),
-      Set(),
-      settings,
-    )
+    report =
+      report_of(sampled(List.filled(near, 2000) + List.filled(far, 2500), edit rng), settings)
     if last_interval(report, "Seconds") is some((low, high)) {
       slope_misses += Int(not (low <= 600 <= high))
     }
