@@ -1,4 +1,5 @@
 // Judges each district against the target, from its own trips.
+import ./doubt { Tally, may_be_truth, tally }
 import ./incidents { Incident, trips_of }
 import ./percentiles { is_ascending, is_percentile }
 import ./standards { Positive, Standard }
@@ -18,31 +19,6 @@ pub data Finding {
 }
 
 pub data District { name: Text, incident_count: Int, trips: List<Trip>, finding: Finding? }
-
-// A district's incidents that are certainly on time, certainly late, or could be either.
-data Tally { on_time: Size, late: Size, in_doubt: Size }
-
-fn is_in_doubt(incident: Incident, target: Positive) -> Bool {
-  match incident.outcome {
-    :trip(trip) => incident.lacks_seconds and (trip.seconds - target).abs() < 60
-    :gap(gap) => gap == :bad_row
-  }
-}
-
-fn certain_seconds(incident: Incident, target: Positive) -> Int? {
-  :trip(trip) = incident.outcome else return none
-  if is_in_doubt(incident, target) { none } else { trip.seconds }
-}
-
-fn tally(incidents: [Incident], target: Positive) -> Tally {
-  claim result.in_doubt == incidents.count(incident => is_doubtful(incident, target))
-
-  Tally {
-    on_time: incidents.count(it => certain_seconds(it, target) is some(time) and time <= target),
-    late: incidents.count(it => certain_seconds(it, target) is some(time) and time > target),
-    in_doubt: incidents.count(it => is_in_doubt(it, target)),
-  }
-}
 
 fn verdict(estimate: Estimate, counts: Tally, standard: Standard) -> Verdict {
   Tally { on_time, late, in_doubt } = counts
@@ -64,9 +40,22 @@ spec fn enough_on_time(seconds: [Int], standard: Standard) -> Bool {
   seconds.count(time => time <= standard.seconds) * 100 >= standard.percent * seconds.size
 }
 
-fn judge(seconds: [Int], counts: Tally, standard: Standard) -> Finding? {
+// This reads the incidents for itself, so that a slip in `trips_of` can't hide.
+spec fn trips_among(incidents: [Incident]) -> [Trip] {
+  incidents.filter_map(incident => if incident.outcome is :trip(trip) { trip } else { none })
+}
+
+spec fn seconds_among(incidents: [Incident]) -> [Int] {
+  trips_among(incidents).map(trip => trip.seconds)
+}
+
+// Judges one district, given its incidents.
+fn judge(incidents: [Incident], standard: Standard) -> Finding? {
+  spec times = seconds_among(incidents)
+  spec counts = tally(incidents, standard.seconds)
+
   // A district gets a verdict exactly when it has enough incidents.
-  claim (result is none) == (seconds.size < standard.fewest_incidents())
+  claim (result is none) == (times.size < standard.fewest_incidents())
 
   // It meets or misses the target exactly when its whole interval is on that side, and its share
   // would be too if every incident in doubt went against it.
@@ -83,48 +72,63 @@ fn judge(seconds: [Int], counts: Tally, standard: Standard) -> Finding? {
   claim if result?.verdict is some(:in_doubt(count)) { count == counts.in_doubt }
 
   // Whatever the resamples say, a verdict never goes against a count of the trips.
-  claim if result?.verdict == :meets { enough_on_time(seconds, standard) }
-  claim if result?.verdict == :misses { not enough_on_time(seconds, standard) }
+  claim if result?.verdict == :meets { enough_on_time(times, standard) }
+  claim if result?.verdict == :misses { not enough_on_time(times, standard) }
 
   // Its percentiles are those of all the trips, and they never cross.
   claim if result is some(finding) {
-    is_percentile(finding.estimate.value, seconds, standard.percent)
+    is_percentile(finding.estimate.value, times, standard.percent)
       and finding.times.size == standard.percents().size
       and every i, percent in standard.percents() {
-        is_percentile(finding.times[i], seconds, percent)
+        is_percentile(finding.times[i], times, percent)
       }
   }
 
   claim if result is some(finding) { is_ascending(finding.times) }
 
+  seconds = trips_of(incidents).map(trip => trip.seconds)
+  prove seconds == times
+  proof tally_bounds_trips(incidents, standard.seconds)
   if seconds.size < standard.fewest_incidents() { return none }
   estimate = standard.resampling.percentile(seconds, standard.percent)
   Finding {
     times: percentiles.several(seconds, standard.percents()),
     estimate,
-    verdict: verdict(estimate, counts, standard),
+    verdict: verdict(estimate, tally(incidents, standard.seconds), standard),
   }
 }
 
-// This reads the incidents for itself, so that a slip in `trips_of` can't hide.
-spec fn trips_in(name: Str, incidents: [Incident]) -> [Trip] {
-  incidents
-    .filter(incident => incident.district == name)
-    .filter_map(incident => if incident.outcome is :trip(trip) { trip } else { none })
+// Any trip that the tally doesn't count as on time or late is in doubt.
+proof fn tally_bounds_trips(incidents: [Incident], target: Positive) {
+  spec (times, counts) = (seconds_among(incidents), tally(incidents, target))
+  spec on_time = times.count(time => time <= target)
+  claim counts.on_time <= on_time and counts.late <= times.size - on_time
+  claim times.size <= counts.on_time + counts.late + counts.in_doubt
 }
 
-// Returns the districts in order of name. Those in `others` are listed even with no incident.
-pub fn judge_all(incidents: [Incident], others: Set<Text>, standard: Standard) -> List<District> {
+spec fn incidents_of(name: Str, incidents: [Incident]) -> [Incident] {
+  incidents.filter(incident => incident.district == name)
+}
+
+// Returns the districts in order of name. Those in `also_listed` are listed even with no incident.
+pub fn judge_all(
+  incidents: [Incident],
+  also_listed: Set<Text>,
+  standard: Standard,
+) -> List<District> {
   // Each district is listed exactly once.
   claim every incident in incidents {
     any district in result { district.name == incident.district }
   }
 
-  claim every name in others {
+  claim every name in also_listed {
     any district in result { district.name == name }
   }
 
-  claim every district in result { district.incident_count > 0 or others.has(district.name) }
+  claim every district in result {
+    district.incident_count > 0 or also_listed.has(district.name)
+  }
+
   claim every j in 0..result.size {
     every i in 0..j { result[i].name < result[j].name }
   }
@@ -132,19 +136,18 @@ pub fn judge_all(incidents: [Incident], others: Set<Text>, standard: Standard) -
   // It's judged on every one of its own trips, however quick or slow, and on no others.
   claim every district in result {
     district.incident_count == incidents.count(incident => incident.district == district.name)
-      and district.trips == trips_in(district.name, incidents)
-      and district.finding == judge(
-        district.trips.map(trip => trip.seconds),
-        tally(incidents.filter(incident => incident.district == district.name), standard.seconds),
-        standard,
-      )
+      and district.trips == trips_among(incidents_of(district.name, incidents))
+      and district.finding == judge(incidents_of(district.name, incidents), standard)
   }
 
   var districts = List<District>()
-  for name, own in by_district(incidents, others) {
-    trips = trips_of(own)
-    finding = judge(trips.map(trip => trip.seconds), tally(own, standard.seconds), standard)
-    districts.push(District { name, incident_count: own.size, trips, finding })
+  for name, own in by_district(incidents, also_listed) {
+    districts.push(District {
+      name,
+      incident_count: own.size,
+      trips: trips_of(own),
+      finding: judge(own, standard),
+    })
   }
 
   prove every j in 0..districts.size {
@@ -155,16 +158,16 @@ pub fn judge_all(incidents: [Incident], others: Set<Text>, standard: Standard) -
   districts
 }
 
-fn by_district(incidents: [Incident], others: Set<Text>) -> Map<Text, List<Incident>> {
+fn by_district(incidents: [Incident], also_listed: Set<Text>) -> Map<Text, List<Incident>> {
   claim every incident in incidents { result.has(incident.district) }
-  claim every name in others { result.has(name) }
+  claim every name in also_listed { result.has(name) }
   claim every name, own in result {
     own == incidents.filter(incident => incident.district == name)
-      and (own.size > 0 or others.has(name))
+      and (own.size > 0 or also_listed.has(name))
   }
 
   var by_name = incidents.group_by(incident => incident.district)
-  for name in others {
+  for name in also_listed {
     if not by_name.has(name) { by_name[name] = [] }
   }
 
@@ -195,8 +198,12 @@ spec fn is_fair(district: District, incidents: [Incident], standard: Standard) -
 
 // Counted straight from the incidents, a small district is never judged, a slow one is never
 // passed, and a quick one is never failed.
-pub proof fn every_verdict_is_fair(incidents: [Incident], others: Set<Text>, standard: Standard) {
-  claim every district in judge_all(incidents, others, standard) {
+pub proof fn every_verdict_is_fair(
+  incidents: [Incident],
+  also_listed: Set<Text>,
+  standard: Standard,
+) {
+  claim every district in judge_all(incidents, also_listed, standard) {
     is_fair(district, incidents, standard)
   } by {
     counts_agree(district.name, incidents, standard.seconds)
@@ -204,32 +211,10 @@ pub proof fn every_verdict_is_fair(incidents: [Incident], others: Set<Text>, sta
 }
 
 proof fn counts_agree(name: Str, incidents: [Incident], target: Int) {
-  spec seconds = trips_in(name, incidents).map(trip => trip.seconds)
+  spec seconds = seconds_among(incidents_of(name, incidents))
   claim seconds.size == reached(name, incidents)
   claim seconds.count(time => time <= target)
     == reached(name, incidents) - reached_late(name, incidents, target)
-}
-
-// This says for itself which incidents are in doubt, so that a slip in `is_in_doubt` can't hide.
-spec fn is_doubtful(incident: Incident, target: Int) -> Bool {
-  incident.outcome == :gap(:bad_row)
-    or (incident.lacks_seconds
-      and incident.outcome is :trip(trip)
-      and target - 60 < trip.seconds < target + 60)
-}
-
-// An incident in doubt may really have had any trip, or none. Any other that lacks seconds may have
-// taken up to 59 more or fewer. The rest were as the logs say.
-spec fn may_be_truth(truth: [Incident], logged: [Incident], target: Int) -> Bool {
-  truth.size == logged.size and every i, incident in logged {
-    truth[i].district == incident.district
-      and (truth[i].outcome == incident.outcome
-        or is_doubtful(incident, target)
-        or (incident.lacks_seconds
-          and incident.outcome is :trip(shown)
-          and truth[i].outcome is :trip(real)
-          and -60 < real.seconds - shown.seconds < 60))
-  }
 }
 
 // Whatever really became of its incidents in doubt, a slow district is never passed, and a quick
@@ -237,11 +222,11 @@ spec fn may_be_truth(truth: [Incident], logged: [Incident], target: Int) -> Bool
 pub proof fn doubt_never_turns_a_verdict(
   logged: [Incident],
   truth: [Incident],
-  others: Set<Text>,
+  also_listed: Set<Text>,
   standard: Standard,
 ) {
   require may_be_truth(truth, logged, standard.seconds)
-  claim every district in judge_all(logged, others, standard) {
+  claim every district in judge_all(logged, also_listed, standard) {
     district.finding?.verdict
       != if is_slow(district.name, truth, standard) { :meets } else { :misses }
   } by {
@@ -252,16 +237,50 @@ pub proof fn doubt_never_turns_a_verdict(
 proof fn truth_is_bounded(name: Str, logged: [Incident], truth: [Incident], target: Positive) {
   require may_be_truth(truth, logged, target)
 
-  spec counts = tally(logged.filter(incident => incident.district == name), target)
+  spec counts = tally(incidents_of(name, logged), target)
   spec late = reached_late(name, truth, target)
   claim counts.late <= late <= counts.late + counts.in_doubt
   claim counts.on_time <= reached(name, truth) - late <= counts.on_time + counts.in_doubt
 }
 
-// The order of a district's trips can't change its verdict, or any of its figures.
-pub proof fn order_is_ignored(a: [Int], b: [Int], counts: Tally, standard: Standard) {
+// The order of the incidents can't change a district's verdict, or any of its figures.
+pub proof fn order_is_ignored(
+  a: [Incident],
+  b: [Incident],
+  also_listed: Set<Text>,
+  standard: Standard,
+) {
   require is_permutation(a, b)
-  claim judge(a, counts, standard) == judge(b, counts, standard)
+  claim every one in judge_all(a, also_listed, standard) {
+    every other in judge_all(b, also_listed, standard) {
+      if one.name == other.name { one.finding == other.finding }
+    }
+  } by {
+    judge_ignores_order(incidents_of(one.name, a), incidents_of(one.name, b), standard)
+  }
+}
 
-  prove identical(a.sorted(), b.sorted())
+proof fn judge_ignores_order(a: [Incident], b: [Incident], standard: Standard) {
+  require is_permutation(a, b)
+  claim judge(a, standard) == judge(b, standard)
+
+  prove every time: Int {
+    seconds_among(a).count_of(time) == seconds_among(b).count_of(time)
+  } by {
+    counts_each_time(a, time)
+    counts_each_time(b, time)
+  }
+
+  prove is_permutation(seconds_among(a), seconds_among(b))
+  prove identical(seconds_among(a).sorted(), seconds_among(b).sorted())
+  prove tally(a, standard.seconds) == tally(b, standard.seconds)
+  prove identical(trips_of(a).map(trip => trip.seconds), seconds_among(a))
+  prove identical(trips_of(b).map(trip => trip.seconds), seconds_among(b))
+  prove judge(a, standard)?.estimate == judge(b, standard)?.estimate
+  prove judge(a, standard)?.times == judge(b, standard)?.times
+}
+
+proof fn counts_each_time(incidents: [Incident], time: Int) {
+  claim seconds_among(incidents).count_of(time)
+    == incidents.count(incident => incident.outcome is :trip(trip) and trip.seconds == time)
 }
