@@ -1,4 +1,6 @@
 // Judges each district against the target, from its own trips.
+part fairness
+
 import ./doubt { Tally, may_be_truth, tally }
 import ./incidents { Incident, trips_of }
 import ./percentiles { is_ascending, is_percentile }
@@ -172,115 +174,4 @@ fn by_district(incidents: [Incident], also_listed: Set<Text>) -> Map<Text, List<
   }
 
   by_name
-}
-
-spec fn reached(name: Str, incidents: [Incident]) -> Int {
-  incidents.count(incident => incident.district == name and incident.outcome is :trip(_))
-}
-
-spec fn reached_late(name: Str, incidents: [Incident], target: Int) -> Int {
-  incidents.count(incident => {
-    incident.district == name and incident.outcome is :trip(trip) and trip.seconds > target
-  })
-}
-
-spec fn is_slow(name: Str, incidents: [Incident], standard: Standard) -> Bool {
-  reached_late(name, incidents, standard.seconds) * 100
-    > (100 - standard.percent) * reached(name, incidents)
-}
-
-spec fn is_fair(district: District, incidents: [Incident], standard: Standard) -> Bool {
-  finding = district.finding else return true
-  reached(district.name, incidents) >= standard.min_incidents
-    and finding.verdict
-      != if is_slow(district.name, incidents, standard) { :meets } else { :misses }
-}
-
-// Counted straight from the incidents, a small district is never judged, a slow one is never
-// passed, and a quick one is never failed.
-pub proof fn every_verdict_is_fair(
-  incidents: [Incident],
-  also_listed: Set<Text>,
-  standard: Standard,
-) {
-  claim every district in judge_all(incidents, also_listed, standard) {
-    is_fair(district, incidents, standard)
-  } by {
-    counts_agree(district.name, incidents, standard.seconds)
-  }
-}
-
-proof fn counts_agree(name: Str, incidents: [Incident], target: Int) {
-  spec seconds = seconds_among(incidents_of(name, incidents))
-  claim seconds.size == reached(name, incidents)
-  claim seconds.count(time => time <= target)
-    == reached(name, incidents) - reached_late(name, incidents, target)
-}
-
-// Whatever really became of its incidents in doubt, a slow district is never passed, and a quick
-// one is never failed.
-pub proof fn doubt_never_turns_a_verdict(
-  logged: [Incident],
-  truth: [Incident],
-  also_listed: Set<Text>,
-  standard: Standard,
-) {
-  require may_be_truth(truth, logged, standard.seconds)
-  claim every district in judge_all(logged, also_listed, standard) {
-    district.finding?.verdict
-      != if is_slow(district.name, truth, standard) { :meets } else { :misses }
-  } by {
-    truth_is_bounded(district.name, logged, truth, standard.seconds)
-  }
-}
-
-proof fn truth_is_bounded(name: Str, logged: [Incident], truth: [Incident], target: Positive) {
-  require may_be_truth(truth, logged, target)
-
-  spec counts = tally(incidents_of(name, logged), target)
-  spec late = reached_late(name, truth, target)
-  claim counts.late <= late <= counts.late + counts.in_doubt
-  claim counts.on_time <= reached(name, truth) - late <= counts.on_time + counts.in_doubt
-}
-
-// The order of the incidents can't change a district's verdict, or any of its figures.
-pub proof fn order_is_ignored(
-  a: [Incident],
-  b: [Incident],
-  also_listed: Set<Text>,
-  standard: Standard,
-) {
-  require is_permutation(a, b)
-  claim every one in judge_all(a, also_listed, standard) {
-    every other in judge_all(b, also_listed, standard) {
-      if one.name == other.name { one.finding == other.finding }
-    }
-  } by {
-    judge_ignores_order(incidents_of(one.name, a), incidents_of(one.name, b), standard)
-  }
-}
-
-proof fn judge_ignores_order(a: [Incident], b: [Incident], standard: Standard) {
-  require is_permutation(a, b)
-  claim judge(a, standard) == judge(b, standard)
-
-  prove every time: Int {
-    seconds_among(a).count_of(time) == seconds_among(b).count_of(time)
-  } by {
-    counts_each_time(a, time)
-    counts_each_time(b, time)
-  }
-
-  prove is_permutation(seconds_among(a), seconds_among(b))
-  prove identical(seconds_among(a).sorted(), seconds_among(b).sorted())
-  prove tally(a, standard.seconds) == tally(b, standard.seconds)
-  prove identical(trips_of(a).map(trip => trip.seconds), seconds_among(a))
-  prove identical(trips_of(b).map(trip => trip.seconds), seconds_among(b))
-  prove judge(a, standard)?.estimate == judge(b, standard)?.estimate
-  prove judge(a, standard)?.times == judge(b, standard)?.times
-}
-
-proof fn counts_each_time(incidents: [Incident], time: Int) {
-  claim seconds_among(incidents).count_of(time)
-    == incidents.count(incident => incident.outcome is :trip(trip) and trip.seconds == time)
 }
