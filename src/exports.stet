@@ -3,14 +3,14 @@ import csv
 import unicode
 
 pub data Row {
-  incident: Text,
-  district: Text,
-  unit: Text,
-  unit_type: Text,
-  en_route: Text,
-  arrived: Text,
-  canceled: Text,
-  distance: Text,
+  incident: Str,
+  district: Str,
+  unit: Str,
+  unit_type: Str,
+  en_route: Str,
+  arrived: Str,
+  canceled: Str,
+  distance: Str,
 }
 
 const columns: List<Text> = [
