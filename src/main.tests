@@ -14,10 +14,31 @@ const small_log = header + """
   4,South,E3,engine,,2026-03-01 12:03:00,,0.8
   """
 
-// A row for an incident that's reached in this many seconds.
-fn row(id: Str, district: Str, seconds: Int, hour: Int = 12, distance: Str = "") -> Text {
-  left = Moment.from_seconds(hour * 3600)
-  "{id},{district},E1,engine,{left},{left + Duration.from_seconds(seconds)},,{distance}\n"
+// The row of an engine that sets out on the hour, and arrives in this many seconds.
+fn row(
+  id: Str,
+  district: Str,
+  seconds: Int,
+  hour: Int = 12,
+  distance: Str = "",
+  day: Str = "1970-01-01",
+) -> Text {
+  left = (Date.parse(day)?.start_of_day() else panic("it's a date")) + 1h * hour
+  times = [left, left + 1s * seconds].map(at => "{at}".replace("T", " ").replace(".000Z", ""))
+  "{id},{district},E1,engine,{times.join(",")},,{distance}\n"
+}
+
+// Many such rows, each for its own incident. A pair is a trip's seconds, and how many took that
+// long.
+fn rows_on(day: Str, district: Str, trips_taken: [(Int, Int)], km: Int = 2) -> Text {
+  var rows = ""
+  for (seconds, count) in trips_taken {
+    for n in 0..count {
+      rows.add(row("{district}/{day}/{seconds}/{n}", district, seconds, 11, "{km}", day))
+    }
+  }
+
+  rows
 }
 
 // Each district's trips are a second apart.
@@ -554,7 +575,8 @@ test "--trips shows distances over the limit" with scenarios {
   })
 }
 
-test "the limit is a whole number from 1 to 20000, and is printed as plain digits" with scenarios {
+test "--max-distance is a whole number from 1 to 20000, and is printed as plain digits"
+    with scenarios {
   log = header + row("1", "North", 150, 11, "20000")
   with_tool(() => {
     for limit in [1, 19_999, 20_000] {
@@ -573,7 +595,7 @@ test "the limit is a whole number from 1 to 20000, and is printed as plain digit
 
 type Excess = Int where 1 <= it <= 19_950_000  // in thousandths, over the limit
 
-test "a trip that's over the limit gives the verdicts, lines and reach of one with no distance" (
+test "a trip over --max-distance gives the verdicts, lines and reach of one with no distance" (
   strays: List<(Bool, u16, trips.Hour, Excess)>,
 ) with scenarios {
   set_time_limit(120s)
@@ -618,7 +640,8 @@ test "the report accounts for what it left out" with scenarios {
 
 test "--zone sets the local clock" with scenarios {
   with_tool(() => {
-    listed = run_command("--trips --zone Asia/Tokyo -", input: header + row("1", "North", 60))
+    input = "{header}1,North,E1,engine,1970-01-01T12:00:00Z,1970-01-01T12:01:00Z,,\n"
+    listed = run_command("--trips --zone Asia/Tokyo -", input: input)
     expect listed.stdout.ends_with("1,North,E1,21,,60,\n")
     expect run_command("--zone Atlantis small.csv")
       == CommandResult { exit_code: 2, stderr: "firetimes: no time zone is named Atlantis\n" }
@@ -793,7 +816,8 @@ fn check_trips(rows: [Sent]) {
 
 test "the trips match a simple model" (rows: List<Sent>) with scenarios { check_trips(rows) }
 
-test "so do those of runs whose rows disagree" (runs: List<(Sent, Sent)>) with scenarios {
+test "the trips of runs whose rows disagree match a simple model" (runs: List<(Sent, Sent)>)
+    with scenarios {
   check_trips(runs.flat_map(((one, other)) => [
     Sent { ..one, is_engine: true },
     Sent { ..other, incident: one.incident, unit: one.unit, left: one.left },
@@ -891,20 +915,6 @@ test "the report counts what the dates left out, and still lists every district"
   with_tool(() => {
     expect run_command("- --to 2025-12-31", input: header + rows) == CommandResult { stdout }
   })
-}
-
-// Rows for incidents on this day. Each pair is a trip's seconds, and how many trips took that long.
-fn rows_on(day: Str, district: Str, trips_taken: [(Int, Int)], km: Int = 2) -> Text {
-  left = Date.parse(day)?.start_of_day() else panic("it's a date")
-  var rows = ""
-  for (seconds, count) in trips_taken {
-    times = "{day} 11:00:00,{"{left + 11h + Duration.from_seconds(seconds)}".trim_suffix("Z")}"
-    for n in 0..count {
-      rows.add("{district}/{day}/{seconds}/{n},{district},E1,engine,{times},,{km}\n")
-    }
-  }
-
-  rows
 }
 
 test "the lines are fitted to the kept incidents alone" with scenarios {
@@ -1423,7 +1433,8 @@ test "a bad row is dated by what can be read, and is counted whatever its date" 
   })
 }
 
-test "any other mistake still stops the run, once the bad rows before it are named" with scenarios {
+test "a mistake that isn't a bad cell stops --keep-going, once the bad rows before it are named"
+    with scenarios {
   (cells, message) = each(
     ("C1,South,E2,engine,2026-03-01 14:00:00,N/A,,1", "incident C1 is in both North and South"),
     (
@@ -1460,32 +1471,32 @@ test "--keep-going changes nothing for a log with no mistakes" (rows: List<Sent>
   })
 }
 
-test "nor does it change the lines" with scenarios {
+test "--keep-going doesn't change the lines of a log with no mistakes" with scenarios {
   with_tool(() => expect fanned_report("--keep-going") == fanned_report(""))
 }
 
-// A row as it should have been, and which of its cells are bad. Most cells are left alone.
-data Smudged { sent: Sent, left: Few, arrived: Few, canceled: Few, distance: Few }
+// A row as it should have been, and a draw for each cell. A 0 makes it bad, so most are sound.
+data WithBadCells { sent: Sent, left: Few, arrived: Few, canceled: Few, distance: Few }
 
-fn Smudged.has_bad_time(self) -> Bool { @left == 0 or @arrived == 0 or @canceled == 0 }
+fn WithBadCells.has_bad_time(self) -> Bool { @left == 0 or @arrived == 0 or @canceled == 0 }
 
 // The distance is the row's number, so that a trip says which row it came from.
-fn Smudged.csv(self, number: Int) -> Text {
+fn WithBadCells.csv(self, number: Int) -> Text {
   var cells: List<Text> = @sent.csv().trim().split(',').map(cell => "{cell}")
   cells[7] = "{number}"
-  for i, smudge in [@left, @arrived, @canceled, @distance] {
-    if smudge == 0 { cells[4 + i] = "N/A" }
+  for i, draw in [@left, @arrived, @canceled, @distance] {
+    if draw == 0 { cells[4 + i] = "N/A" }
   }
 
   "{cells.join(",")}\n"
 }
 
-fn run_smudged(rows: [Smudged], options: Str) -> CommandResult {
+fn run_past_bad_cells(rows: [WithBadCells], options: Str) -> CommandResult {
   input = header + List.filled_by(rows.size, n => rows[n].csv(n)).join("")
   run_command("- --keep-going {options}", input: input)
 }
 
-test "every engine's row with a bad cell is named once, and counted" (rows: List<Smudged>)
+test "every engine's row with a bad cell is named once, and counted" (rows: List<WithBadCells>)
     with scenarios {
   set_time_limit(120s)
   var named = List<Text>()
@@ -1498,7 +1509,7 @@ test "every engine's row with a bad cell is named once, and counted" (rows: List
   count = "Rows with a cell that couldn't be read: {named.size}."
   with_tool(() => {
     for options in ["--trips", "", "--to 2020-01-01", "--compare 2026-03-01"] {
-      ran = run_smudged(rows, options)
+      ran = run_past_bad_cells(rows, options)
       expect ran.exit_code == 0
       expect ran.stderr.lines().map(line => "{line.cut_last('"').0.cut_last(':').0}") == named
       expect line_of(ran.stdout, "Rows with")
@@ -1507,7 +1518,7 @@ test "every engine's row with a bad cell is named once, and counted" (rows: List
   })
 }
 
-fn Smudged.is_same_run(self, other: Smudged) -> Bool {
+fn WithBadCells.is_same_run(self, other: WithBadCells) -> Bool {
   if @left == 0 or other.left == 0 or @sent.left is none or @sent.unit == :blank {
     return self == other
   }
@@ -1515,12 +1526,12 @@ fn Smudged.is_same_run(self, other: Smudged) -> Bool {
   @sent.is_same_run(other.sent)
 }
 
-fn Smudged.is_recalled_by(self, minute: Int) -> Bool {
+fn WithBadCells.is_recalled_by(self, minute: Int) -> Bool {
   @canceled != 0 and (@sent.canceled == :yes or (@sent.canceled is :at(n) and n <= minute))
 }
 
-// Plays an incident out as NOTES.md tells it, from just what can be read.
-fn model_smudged_trip(engines: [Smudged]) -> Int? {
+// Plays an incident out as README.md and NOTES.md tell it, from just what can be read.
+fn model_trip_past_bad_cells(engines: [WithBadCells]) -> Int? {
   for minute in -1..=3 {
     there = engines.filter(engine => {
       run = engines.filter(other => engine.is_same_run(other))
@@ -1553,13 +1564,13 @@ fn model_smudged_trip(engines: [Smudged]) -> Int? {
   none
 }
 
-type Crew = List<(Smudged, Smudged?)> where 1 <= it.size <= 3
+type Crew = List<(WithBadCells, WithBadCells?)> where 1 <= it.size <= 3
 
 // The rows of one incident, in which some runs have a second row.
-fn rows_of(crew: Crew) -> List<Smudged> {
+fn rows_of(crew: Crew) -> List<WithBadCells> {
   crew.flat_map(((one, again)) => {
-    both: List<Smudged?> = [one, again]
-    both.filter_map(it => it.map(row => Smudged {
+    both: List<WithBadCells?> = [one, again]
+    both.filter_map(it => it.map(row => WithBadCells {
       ..row,
       sent: Sent {
         ..row.sent,
@@ -1573,21 +1584,25 @@ fn rows_of(crew: Crew) -> List<Smudged> {
 }
 
 // Ties are seldom drawn, so each incident is also tried with a quick, sound engine that makes one.
-fn with_ties(crews: [Crew]) -> List<List<Smudged>> {
+fn with_ties(crews: [Crew]) -> List<List<WithBadCells>> {
   var incidents = crews.map(crew => rows_of(crew))
   for crew in crews {
     rows = rows_of(crew)
     minute = rows.filter_map(it => it.sent.arrived).min() else continue
     sent = Sent { ..rows[0].sent, unit: :second, left: minute, arrived: minute, canceled: :no }
-    incidents.push(rows + [Smudged { sent, left: 1, arrived: 1, canceled: 1, distance: 1 }])
+    incidents.push(rows + [WithBadCells { sent, left: 1, arrived: 1, canceled: 1, distance: 1 }])
   }
 
   incidents
 }
 
 // Returns the incident's distance, seconds and reason.
-fn listed_cells(rows: [Smudged]) -> List<Text> {
-  run_smudged(rows, "--trips").stdout.lines()[1].split(',').map(cell => "{cell}")[4..].map(it => it)
+fn listed_cells(rows: [WithBadCells]) -> List<Text> {
+  run_past_bad_cells(rows, "--trips").stdout
+    .lines()[1]
+    .split(',')
+    .map(cell => "{cell}")[4..]
+    .map(it => it)
 }
 
 test "past bad cells, the trips match a simple model, in either order" (crews: List<Crew>)
@@ -1595,7 +1610,7 @@ test "past bad cells, the trips match a simple model, in either order" (crews: L
   set_time_limit(120s)
   with_tool(() => {
     for rows in with_ties(crews) {
-      seconds = model_smudged_trip(rows)
+      seconds = model_trip_past_bad_cells(rows)
       listed = listed_cells(rows)
       expect listed[1] == (seconds.map(n => "{n}") else "")
       expect (listed[2] == "a row couldn't be read")
@@ -1623,7 +1638,7 @@ test "whatever its bad cells hid, a trip is as long as the true one, and a first
           first.map(n => max(n, it.sent.left else 0))
         }
 
-        Smudged { ..it, sent: Sent { ..it.sent, arrived }, distance: 1 }
+        WithBadCells { ..it, sent: Sent { ..it.sent, arrived }, distance: 1 }
       })
 
       listed = listed_cells(rows)
@@ -1633,7 +1648,7 @@ test "whatever its bad cells hid, a trip is as long as the true one, and a first
       reached = rows.filter(it => {
         it.sent.arrived is some(minute) and not rows.any(other => {
           it.sent.is_same_run(other.sent)
-            and Smudged { ..other, canceled: 1 }.is_recalled_by(minute)
+            and WithBadCells { ..other, canceled: 1 }.is_recalled_by(minute)
         })
       })
 
@@ -1719,17 +1734,32 @@ test "joined exports may name their other columns differently" with scenarios {
   with_tool(() => expect run_command("-", input: input) == CommandResult { stdout })
 }
 
-// The first engine took 6:40, and a second, with this for its arrival, was canceled just afterward.
-fn slow_rows_on(day: Str, district: Str, count: Int, arrival: Str = "N/A") -> Text {
+// Incidents whose trips of 6:40 are lost to a second engine's bad arrival, unless one is given.
+fn lost_trips(day: Str, district: Str, count: Int, arrival: Str = "N/A") -> Text {
   var rows = ""
   for n in 0..count {
-    start = "{district}/{day}/slow/{n},{district}"
-    rows.add("{start},E1,engine,{day} 11:00:00,{day} 11:06:40,,2\n")
-    rows.add("{start},E2,engine,{day} 11:04:00,{arrival},{day} 11:07:00,2\n")
+    id = "{district}/{day}/lost/{n}"
+    rows.add(row(id, district, 400, 11, "2", day))
+    rows.add("{id},{district},E2,engine,{day} 11:04:00,{arrival},{day} 11:07:00,2\n")
   }
 
   rows
 }
+
+const in_seconds = ascii_set("0123456789.")
+
+// Cuts the seconds from every time in `rows`, whatever they are, and leaves any offset.
+fn to_the_minute(rows: Str) -> Text {
+  cells = rows.split(',').map(cell => {
+    has_seconds = cell.get(13) == ':' and cell.get(16) == ':'
+    if has_seconds { "{cell[..16]}{cell[cell.skip(17, in_seconds)..]}" } else { "{cell}" }
+  })
+
+  cells.join(",")
+}
+
+expect to_the_minute("1,2026-03-01 14:05:30,2026-03-01T14:09:07.5+01:00,2026-03-01 14:10,1.5\n")
+  == "1,2026-03-01 14:05,2026-03-01T14:09+01:00,2026-03-01 14:10,1.5\n"
 
 const in_doubt_note =
   "In doubt: a bad row cost the trip, or times without seconds leave it near the target."
@@ -1744,7 +1774,7 @@ test "a verdict doesn't stand if the trips that bad rows cost could turn it" wit
     ("South", [(180, 54), (400, 0)], 6),
     ("West", [(180, 20), (400, 30)], 5),
   ] {
-    input.add(rows_on(day, district, trips_taken) + slow_rows_on(day, district, lost))
+    input.add(rows_on(day, district, trips_taken) + lost_trips(day, district, lost))
   }
 
   stdout = """
@@ -1770,27 +1800,24 @@ test "a verdict doesn't stand if the trips that bad rows cost could turn it" wit
     ran = run_command("- --keep-going", input: input)
     expect ran.exit_code == 0 and ran.stdout == stdout
 
-    mended = header + rows_on(day, "North", [(180, 80)]) + slow_rows_on(day, "North", 20, "")
+    mended = header + rows_on(day, "North", [(180, 80)]) + lost_trips(day, "North", 20, "")
     expect verdict_rows(run_command("- --keep-going", input: mended).stdout)
       == ["North 100 100 80.0% 3:00 6:40 6:40 6:40 to 6:40 misses"]
   })
 }
 
-fn to_the_minute(rows: Str) -> Text { rows.replace(" 11:00:00,", " 11:00,").replace(":00,,", ",,") }
-
 test "a log that's kept to the minute doesn't flatter a district" with scenarios {
-  var exact = copy header, cut = copy header
+  var exact = copy header
   for n in 0..2600 {
     left = Moment.from_seconds(n % 20 * 3)
     arrived = left + Duration.from_seconds(130 + n / 20)
     exact.add("{n},North,E1,engine,{left},{arrived},,\n")
-    cut.add("{n},North,E1,engine,{"{left}"[..16]},{"{arrived}"[..16]},,\n")
   }
 
   with_tool(() => {
     expect line_of(run_command("- --resamples 100", input: exact).stdout, "North")
       .ends_with(" misses")
-    expect line_of(run_command("- --resamples 100", input: cut).stdout, "North")
+    expect line_of(run_command("- --resamples 100", input: to_the_minute(exact)).stdout, "North")
       .ends_with(" too close to call: 913 in doubt")
   })
 }
@@ -1827,10 +1854,10 @@ test "each side of a comparison has its own doubts, which leave the findings alo
     + to_the_minute(rows_on(early, "North", [(180, 30), (300, 30)]))
     + to_the_minute(rows_on(late, "North", [(180, 54), (240, 6)]))
     + rows_on(early, "South", [(180, 54)])
-    + slow_rows_on(early, "South", 6)
+    + lost_trips(early, "South", 6)
     + rows_on(late, "South", [(180, 54)])
     + to_the_minute(rows_on(late, "South", [(240, 4)]))
-    + slow_rows_on(late, "South", 3)
+    + lost_trips(late, "South", 3)
   stdout = """
     Target: 90% of calls reached within 4:30 of travel, up to 2026-06-30
 
@@ -1883,7 +1910,7 @@ data Timed { start: Second, seconds: Nearby, is_start_cut: Bool, is_end_cut: Boo
 fn Timed.csv(self, id: Str, district: Int) -> Text {
   cells = [(@start, @is_start_cut), (@start + @seconds, @is_end_cut)].map(((second, is_cut)) => {
     whole = "{Moment.from_seconds(second)}"
-    if is_cut { "{whole[..16]}Z" } else { whole }
+    if is_cut { to_the_minute(whole) } else { whole }
   })
 
   "{id},D{district},E1,engine,{cells.join(",")},,\n"
