@@ -8,8 +8,16 @@ const header = "incident,district,unit,unit_type,en_route,arrived,canceled,dista
 
 fn cells_of(line: Str) -> List<Text> { line.split(',').map(cell => "{cell}") }
 
-fn load(files: [Text]) -> Dispatches {
-  var dispatches = Dispatches.new(["engine", "Quint"])
+const usual_engines: List<Text> = ["engine", "Quint"]
+
+fn load(
+  files: [Text],
+  zone_name: Str? = none,
+  keeps_going: Bool = false,
+  engines: [Text] = usual_engines,
+) -> Dispatches {
+  local = zone_name.map(name => tzdata.load(name) else panic("it's a zone"))
+  var dispatches = Dispatches.new(engines, local, keeps_going)
   for file in files { dispatches.add_file(file) }
   dispatches
 }
@@ -34,14 +42,12 @@ test "a row gives a trip, at the hour when it began" {
 
 // In each export, the engines are named E1, E2 and so on.
 fn first_in_chicago(engines: [Text], second_export: [Text] = []) -> Outcome {
-  var dispatches = Dispatches.new(["engine"], tzdata.load("America/Chicago"))
+  var files = List<Text>()
   for rows in [engines, second_export] {
-    for i, cells in rows {
-      dispatches.add_file("{header}1,North,E{i + 1},engine,{cells}")
-    }
+    for i, cells in rows { files.push("{header}1,North,E{i + 1},engine,{cells}") }
   }
 
-  dispatches.incidents()[0].outcome
+  load(files, "America/Chicago").incidents()[0].outcome
 }
 
 fn outcome_in_chicago(cells: Str) -> Outcome { first_in_chicago([cells]) }
@@ -201,11 +207,9 @@ test "an engine that's sent at the same time in both repeated hours makes two ru
 
 // The date of an incident, given the en route, arrived and canceled cells of each engine's row.
 fn date_of(engines: [Text], zone_name: Str? = none) -> Text {
-  local = zone_name.map(name => tzdata.load(name) else panic("it's a zone"))
-  var dispatches = Dispatches.new(["engine"], local)
-  dispatches.add_file("{header}1,North,M1,medic,2020-01-01 00:00,,,")
-  for cells in engines { dispatches.add_file("{header}1,North,E1,engine,{cells},") }
-  dispatches.incidents()[0].date.map(date => "{date}") else "undated"
+  medic = "{header}1,North,M1,medic,2020-01-01 00:00,,,"
+  files = [medic] + engines.map(cells => "{header}1,North,E1,engine,{cells},")
+  load(files, zone_name).incidents()[0].date.map(date => "{date}") else "undated"
 }
 
 test "an incident's date is the earliest day of any time on its engines' rows" {
@@ -236,7 +240,7 @@ test "a time's day goes by the same clock as its hour" {
 type Hours = Int where 0 <= it < 96
 type Ahead = Int where 0 <= it <= 9
 
-test "the date matches a simple model" (
+test "an incident's date matches a simple model" (
   first: (Hours?, Hours?, Hours?, Ahead),
   others: List<(Hours?, Hours?, Hours?, Ahead)>,
   is_in_tokyo: Bool,
@@ -263,7 +267,7 @@ test "the date matches a simple model" (
 fn lacks_seconds(engines: [Text]) -> Bool {
   rows = engines.map(cells => "1,North,E1,engine,{cells},\n").join("")
   medic = "1,North,M1,medic,2026-03-01 14:00,2026-03-01 14:01,,\n"
-  load_past_bad_cells(header + medic + rows, "UTC").incidents()[0].lacks_seconds
+  load([header + medic + rows], "UTC", keeps_going: true).incidents()[0].lacks_seconds
 }
 
 test "a time has seconds only if they're written, whatever its form or offset" {
@@ -382,7 +386,7 @@ test "a later header is refused if it moves a column or names one twice, however
 test "blank rows above a header are ignored, whether or not its export is joined to another" {
   export =
     "{each("", "\u{feff}")}{each(",,,,,,,", " ", "")}\n{header}1,North,E1,engine,{times},,2\n"
-  expect answer([export], false)?.0.size == 1
+  expect answer([export], false)?.incidents.size == 1
   expect answer([header + export], false) == answer([export], false)
 }
 
@@ -405,8 +409,7 @@ test "a unit that isn't an engine is passed over, though it arrives first" {
 }
 
 test "a unit's type ignores the case of accented letters too" {
-  var dispatches = Dispatches.new(["Löschfahrzeug"])
-  dispatches.add_file("{header}1,North,E1,LÖSCHFAHRZEUG,{times},,2")
+  dispatches = load(["{header}1,North,E1,LÖSCHFAHRZEUG,{times},,2"], engines: ["Löschfahrzeug"])
   expect dispatches.incidents().map(it => it.outcome) == [trip(210, 23, 2000)]
 }
 
@@ -427,9 +430,8 @@ test "no kind of space around a cell matters, nor the case of a type in any alph
   padded = each(0..16)
   cells[padded] = "{space}{cells[padded]}{space}"
 
-  var dispatches = Dispatches.new([given])
-  dispatches.add_file("{cells[..8].join(",")}\n{space}\n{cells[8..].join(",")}")
-  expect dispatches.incidents()
+  text = "{cells[..8].join(",")}\n{space}\n{cells[8..].join(",")}"
+  expect load([text], engines: [given]).incidents()
     == [Incident { id: "7", district: "North", outcome: trip(210, 23, 2000), date: march_first }]
 }
 
@@ -475,15 +477,11 @@ test "a damaged log is read or refused, and never crashes" (position: u16, byte:
   _ = complaint(input.utf8_lossy())
 }
 
-fn load_past_bad_cells(text: Str, zone_name: Str? = none) -> Dispatches {
-  local = zone_name.map(name => tzdata.load(name) else panic("it's a zone"))
-  var dispatches = Dispatches.new(["engine"], local, keeps_going: true)
-  dispatches.add_file(text)
-  dispatches
-}
-
 fn complaints(text: Str) -> List<Text> {
-  dispatches = load_past_bad_cells(text) catch e { return ["stopped at {e.line}: {e.message}"] }
+  dispatches = load([text], keeps_going: true) catch e {
+    return ["stopped at {e.line}: {e.message}"]
+  }
+
   dispatches.bad_rows.map(bad => "{bad.line}: {bad.message}")
 }
 
@@ -498,7 +496,7 @@ test "a row with bad cells is noted once, as it would have been refused" {
   expect complaints(text) == [complaint(text)].filter(it => it != "accepted")
 
   has_bad_time = cells[0] == "N/A" or cells[1].ends_with("O") or cells[2] == "maybe"
-  expect load_past_bad_cells(text).incidents()[0].outcome
+  expect load([text], keeps_going: true).incidents()[0].outcome
     == if has_bad_time {
       :gap(:bad_row)
     } else {
@@ -510,7 +508,7 @@ test "a bad row's line counts from the top of its file, past any repeated header
   again = "\u{feff}{each(header, quoted(header))}"
   bad = "1,North,E1,engine,,,,far\n"
   text = "{header}{bad}{again}\n1,North,\"E\n1\",engine,{times},,2\n{bad}{again}{bad}"
-  expect load_past_bad_cells(text).bad_rows.map(row => row.line) == [2, 7, 9]
+  expect load([text], keeps_going: true).bad_rows.map(row => row.line) == [2, 7, 9]
 }
 
 test "any time that can be read in a bad row dates its incident" {
@@ -520,7 +518,7 @@ test "any time that can be read in a bad row dates its incident" {
     ("?,?,2026-03-01 10:00", some(march_first)),
     ("?,2026-03-01 25:00,?", none),
   )
-  expect load_past_bad_cells("{header}1,North,E1,engine,{cells},").incidents()
+  expect load(["{header}1,North,E1,engine,{cells},"], keeps_going: true).incidents()
     == [Incident { id: "1", district: "North", outcome: :gap(:bad_row), date }]
 }
 
@@ -546,7 +544,7 @@ test "without keeping going, a row is refused for its first mistake" {
 
 test "in the repeated hour, a bad row still belongs to its run" {
   good = "1,North,E1,engine,2026-11-01 01:58,2026-11-01 {each("01:59", "01:02", "02:02")},,\n"
-  whole = load_past_bad_cells(header + good, "America/Chicago").incidents()[0].outcome
+  whole = load([header + good], "America/Chicago", keeps_going: true).incidents()[0].outcome
   expect whole is :trip(_)
   for (cells, expected) in [
     ("2026-11-01 01:58,?,", whole),
@@ -555,7 +553,7 @@ test "in the repeated hour, a bad row still belongs to its run" {
     ("?,,2026-11-01 01:58:30", :gap(:bad_row)),
   ] {
     text = "{header}{good}1,North,E1,engine,{cells},"
-    expect load_past_bad_cells(text, "America/Chicago").incidents()[0].outcome == expected
+    expect load([text], "America/Chicago", keeps_going: true).incidents()[0].outcome == expected
   }
 }
 
@@ -564,7 +562,7 @@ test "in the repeated hour, a bad row isn't taken as canceled when it may have a
     1,North,E1,engine,?,2026-11-01 01:58,2026-11-01 01:05,
     1,North,E2,engine,2026-11-01 01:55,2026-11-01 01:02,,
     """
-  expect load_past_bad_cells(header + rows, "America/Chicago").incidents()[0].outcome
+  expect load([header + rows], "America/Chicago", keeps_going: true).incidents()[0].outcome
     == :gap(:bad_row)
 }
 
@@ -630,13 +628,8 @@ fn Export.csv(self, number: Int) -> Text {
 }
 
 // All that's made of these files, or none if they're refused.
-fn answer(files: [Text], keeps_going: Bool) -> (List<Incident>, Map<Text, Int>, Set<Text>, Int)? {
-  var read = Dispatches.new(["engine"], keeps_going: keeps_going)
-  for file in files {
-    read.add_file(file) catch _ { return none }
-  }
-
-  (read.incidents(), read.other_units, read.other_unit_districts, read.bad_rows.size)
+fn answer(files: [Text], keeps_going: Bool) -> Logged? {
+  load(files, keeps_going: keeps_going).logged() catch _ { none }
 }
 
 type Exports = List<Export> where 2 <= it.size <= 3
@@ -674,7 +667,7 @@ test "a log is refused at the first row that's over 30 days from another of its 
   }
 
   var stopped: Int? = none
-  _ = load_past_bad_cells(text) catch e { stopped = e.line }
+  _ = load([text], keeps_going: true) catch e { stopped = e.line }
   expect stopped == line
 }
 
@@ -685,6 +678,6 @@ test "30 days are 720 hours, even when the clocks change" {
     ("America/Chicago", "2026-11-14 13:00:01", true),
   )
   text = "{header}1,North,E1,engine,2026-10-15 14:00:00,,,\n1,North,E2,engine,{last},,,"
-  expect (load_past_bad_cells(text, zone_name).incidents().size catch _ { 0 })
+  expect (load([text], zone_name, keeps_going: true).incidents().size catch _ { 0 })
     == Int(not is_refused)
 }

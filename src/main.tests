@@ -1,4 +1,5 @@
-// These tests run the real main on a simulated machine.
+// These tests run the real main on a simulated machine, to try its options and exit codes. Those in
+// end_to_end/ do the same, with a file for each subject.
 import server/scenarios { CommandResult, run_command, start_command, write_file }
 import ./end_to_end/helpers { busy_rows, header, line_of, small_log, town_log }
 
