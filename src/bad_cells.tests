@@ -1,16 +1,4 @@
-import ./trips { Departure, Outcome }
-
-fn second(n: Int) -> Moment { Moment.from_seconds(n) }
-
-fn engine(unit: Str, left: Int?, arrived: Int?) -> Run {
-  Run {
-    unit,
-    departure: left.map(n => Departure { at: second(n), hour: 9 }),
-    arrived: arrived.map(n => second(n)),
-    cancellation: :not_canceled,
-    distance: none,
-  }
-}
+import ./trips { Outcome, engine, second }
 
 fn outcome_of(take runs: List<Run>) -> Outcome {
   trips.first_engine(drop_replaced_arrivals(mark_possible_cancellations(runs)))

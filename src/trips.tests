@@ -1,6 +1,11 @@
-fn second(n: Int) -> Moment { Moment.from_seconds(n) }
+pub fn second(n: Int) -> Moment { Moment.from_seconds(n) }
 
-fn engine(unit: Str, left: Int?, arrived: Int?, cancellation: Cancellation = :not_canceled) -> Run {
+pub fn engine(
+  unit: Str,
+  left: Int?,
+  arrived: Int?,
+  cancellation: Cancellation = :not_canceled,
+) -> Run {
   departure = left.map(n => Departure { at: second(n), hour: 9 })
   Run { unit, departure, arrived: arrived.map(n => second(n)), cancellation, distance: 1500 }
 }
