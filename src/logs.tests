@@ -1,16 +1,15 @@
-import csv
 import time { Date }
 import tzdata
 import ./stamps
 import ./trips { Distance, Outcome }
 
-const header = "incident,district,unit,unit_type,en_route,arrived,canceled,distance\n"
+pub const header = "incident,district,unit,unit_type,en_route,arrived,canceled,distance\n"
 
-fn cells_of(line: Str) -> List<Text> { line.split(',').map(cell => "{cell}") }
+pub fn cells_of(line: Str) -> List<Text> { line.split(',').map(cell => "{cell}") }
 
 const usual_engines: List<Text> = ["engine", "Quint"]
 
-fn load(
+pub fn load(
   files: [Text],
   zone_name: Str? = none,
   keeps_going: Bool = false,
@@ -27,12 +26,12 @@ fn outcome_of(cells: Str) -> Outcome {
   load(["{header}1,North,E1,engine,{cells}"]).incidents()[0].outcome
 }
 
-fn trip(seconds: trips.Seconds, hour: trips.Hour, distance: Distance?) -> Outcome {
+pub fn trip(seconds: trips.Seconds, hour: trips.Hour, distance: Distance?) -> Outcome {
   :trip(trips.Trip { unit: "E1", seconds, hour, distance })
 }
 
-const times = "2026-03-01 23:58:00,2026-03-02 00:01:30"
-const march_first = Date { year: 2026, month: 3, day: 1 }
+pub const times = "2026-03-01 23:58:00,2026-03-02 00:01:30"
+pub const march_first = Date { year: 2026, month: 3, day: 1 }
 
 test "a row gives a trip, at the hour when it began" {
   expect outcome_of("{times},,1.2345678") == trip(210, 23, 1235)
@@ -299,106 +298,10 @@ test "a cancellation is a flag or a time" {
     == trip(210, 23, 2000)
 }
 
-test "columns are found by name, whatever their order, case and spacing" {
-  text = "\u{feff}Distance,Note, Canceled ,en_route,arrived,unit_type,unit,district,incident\r\n"
-    + "2,\"smoke, light\",,{times}, QUINT , E1 , North ,7\r\n,,,,,,,,\r\n"
-  dispatches = load([text])
-  expect dispatches.incidents()
-    == [Incident { id: "7", district: "North", outcome: trip(210, 23, 2000), date: march_first }]
-  expect dispatches.other_units.is_empty()
-}
-
-test "two columns that aren't used may have the same name" {
-  expect complaint("note,note,{header}a,b,1,North,E1,engine,{times},,2") == "accepted"
-}
-
-type OtherName = Int where 0 <= it < 4
-
-test "other columns change nothing, wherever they are and whatever they hold" (
-  others: List<(u8, OtherName, Text)>,
-) {
-  var names = cells_of(header.trim())
-  var cells = cells_of("7,North,E1,engine,{times},,2")
-  for (place, name, cell) in others {
-    at = Int(place) % (names.size + 1)
-    names.insert(at, ["", "note", " Note", "unit_id"][name])
-    cells.insert(at, cell)
-  }
-
-  var writer = csv.Writer.for_programs(',')
-  writer.write_row(names)
-  writer.write_row(cells)
-  expect load([writer.take_text()]).incidents()
-    == [Incident { id: "7", district: "North", outcome: trip(210, 23, 2000), date: march_first }]
-}
-
-test "a log is refused if it isn't clear which cell a column means" {
-  expect complaint("Arrived,{header}") == "1: two columns are named arrived"
-  expect complaint("{header}1,North,E1,engine,{times},{each(",2,5", "")}")
-    == "2: a row has a different number of cells than the header"
-}
-
 test "an incident counts once, though its rows are repeated and in several files" {
   first = "{header}1,North,E1,engine,{times},,2\n"
   second = "{header}1,North,E2,engine,2026-03-01 23:58,2026-03-02 00:05,,3\n"
   expect load([second, first, first]).incidents().map(it => it.outcome) == [trip(210, 23, 2000)]
-}
-
-fn quoted(line: Str) -> Text { "\"{line.trim().replace(",", "\",\"")}\"\r\n" }
-
-test "a row that repeats its file's header is skipped, however it's written" {
-  plain = "{each("", "Note,")}{header}"
-  start = if plain == header { "" } else { "smoke," }
-  mark = each("", "\u{feff}")
-  again = mark + each(plain, plain.upper_ascii(), plain.replace(",", " , "), quoted(plain))
-  rows = ["1", "2", "3"].map(id => "{start}{id},North,E1,engine,{times},,2\n")
-  joined = load([each(plain, again) + rows.join(again) + again + again.trim_end()])
-  expect joined.incidents() == load([plain + rows.join("")]).incidents()
-  expect joined.incidents().size == 3
-  expect joined.other_units.is_empty() and joined.other_unit_districts.is_empty()
-}
-
-test "a row is a header only if it has all eight names, whatever its other cells hold" {
-  var cells = cells_of("{header.trim()},note")
-  changed = each(0..9)
-  cells[changed] = "other"
-  dispatches = load(["{header.trim()},note\n{cells.join(",")}\n"])
-  if changed < 8 {
-    expect dispatches.other_units.values() == [1] and dispatches.other_unit_districts.size == 1
-  } else {
-    expect dispatches.other_units.is_empty() and dispatches.other_unit_districts.is_empty()
-  }
-}
-
-test "a later header is refused if it moves a column or names one twice, however it's written" {
-  plain = each(
-    "{header.trim().replace("unit,unit_type", "unit_type,unit")},note\n",
-    "note,{header}",
-    "{header.trim()},arrived\n",
-    "a,b,{header}",
-  )
-  again = each("", "\u{feff}") + each(plain, plain.upper_ascii(), quoted(plain))
-  expect complaint("{header.trim()},note\n1,North,E1,engine,{times},,2,\n{again}")
-    == "3: this header's columns aren't where the first one has them, "
-      + "so give each export as a separate file"
-}
-
-test "blank rows above a header are ignored, whether or not its export is joined to another" {
-  export =
-    "{each("", "\u{feff}")}{each(",,,,,,,", " ", "")}\n{header}1,North,E1,engine,{times},,2\n"
-  expect answer([export], false)?.incidents.size == 1
-  expect answer([header + export], false) == answer([export], false)
-}
-
-test "a repeated header hides no mistake, and doesn't change its line" {
-  again = "\u{feff}{each(header, quoted(header))}"
-  start = "{header}{again}\n1,North,\"E\n1\",engine,{times},,2\n{again}"
-  expect complaint("{start}2,,E1,engine,,,,") == "7: district is blank"
-  expect complaint("{start}{header.trim()},note") == "accepted"
-  expect complaint("{start}{header.trim()},note\n2,North,E1,engine,,,,{each("", ",smoke")}")
-    == "8: a row has a different number of cells than the header"
-  expect complaint("{start}\u{feff}\"2\",North,E1,engine,,,,")
-    == "7: an unquoted cell contains a quote"
 }
 
 test "a unit that isn't an engine is passed over, though it arrives first" {
@@ -435,7 +338,7 @@ test "no kind of space around a cell matters, nor the case of a type in any alph
     == [Incident { id: "7", district: "North", outcome: trip(210, 23, 2000), date: march_first }]
 }
 
-fn complaint(text: Str) -> Text {
+pub fn complaint(text: Str) -> Text {
   _ = load([text]) catch e { return "{e.line}: {e.message}" }
   "accepted"
 }
@@ -464,11 +367,6 @@ test "a distance is a number that fits on Earth" {
   cell = each("-0.001", "20000.1", "far", "NaN", "1e999")
   expect complaint("{header}1,North,E1,engine,,,,{cell}")
     == "2: distance is \"{cell}\", but has to be a number from 0 to 20000"
-}
-
-test "a log without a column is refused, even if it has no rows" {
-  expect complaint(header.replace("canceled", "status")) == "1: there is no column named canceled"
-  expect complaint("") == "1: there is no column named incident"
 }
 
 test "a damaged log is read or refused, and never crashes" (position: u16, byte: u8) {
@@ -502,13 +400,6 @@ test "a row with bad cells is noted once, as it would have been refused" {
     } else {
       trip(210, 23, if cells[3] == "2" { 2000 } else { none })
     }
-}
-
-test "a bad row's line counts from the top of its file, past any repeated header" {
-  again = "\u{feff}{each(header, quoted(header))}"
-  bad = "1,North,E1,engine,,,,far\n"
-  text = "{header}{bad}{again}\n1,North,\"E\n1\",engine,{times},,2\n{bad}{again}{bad}"
-  expect load([text], keeps_going: true).bad_rows.map(row => row.line) == [2, 7, 9]
 }
 
 test "any time that can be read in a bad row dates its incident" {
@@ -574,76 +465,6 @@ test "a damaged log is read past its bad cells, or refused, and never crashes" (
   input[Int(position) % input.size] = byte
   text = input.utf8_lossy()
   expect complaints(text).is_empty() == (complaint(text) == "accepted")
-}
-
-type Place = Int where 0 <= it < 9
-type Style = plain | shouted | quoted | spaced
-
-// The last column is an extra, whose name may clash. Few exports are odd, so many can be joined.
-data Export {
-  extra: OtherName,
-  style: Style,
-  has_mark: Bool,
-  minutes: List<Minutes>,
-  oddity: Oddity?,
-}
-
-type Oddity =
-  | swapped(Place, Place)
-  | wider
-  | wider_header
-  | narrower
-  | blank_first_row
-  | no_last_newline
-
-fn Export.line(self, take cells: List<Text>, is_heading: Bool) -> Text {
-  match @oddity {
-    some(:swapped(a, b)) => cells.swap(a, b)
-    some(:wider) => cells.push("more")
-    some(:wider_header) if is_heading => cells.push("more")
-    some(:narrower) => cells.truncate(8)
-    else => {}
-  }
-
-  plain = "{cells.join(",")}\n"
-  match @style {
-    :plain => plain
-    :shouted => plain.upper_ascii()
-    :quoted => quoted(plain)
-    :spaced => plain.replace(",", " , ")
-  }
-}
-
-fn Export.csv(self, number: Int) -> Text {
-  var text: Text = if @has_mark { "\u{feff}" } else { "" }
-  if @oddity == :blank_first_row { text.add(",,,,,,,,\n") }
-  text.add(@line(cells_of("{header.trim()},{["notes", "remarks", "", "arrived"][@extra]}"), true))
-  for n, minutes in @minutes {
-    left = Moment.epoch() + 1h * n
-    row = "{number}-{n},N,E_1,engine,{left},{left + 1m * minutes},,2,smoke"
-    text.add(@line(cells_of(row), false))
-  }
-
-  if @oddity == :no_last_newline { text.trim_end() } else { text }
-}
-
-// All that's made of these files, or none if they're refused.
-fn answer(files: [Text], keeps_going: Bool) -> Logged? {
-  load(files, keeps_going: keeps_going).logged() catch _ { none }
-}
-
-type Exports = List<Export> where 2 <= it.size <= 3
-
-test "joined exports give the same answer as separate files, or are refused" (
-  exports: Exports,
-  keeps_going: Bool,
-) {
-  files = List.filled_by(exports.size, n => exports[n].csv(n))
-  joined = answer([files.join("")], keeps_going)
-  expect joined is none or joined == answer(files, keeps_going)
-
-  // They aren't refused if the eight columns stay put, and each is named once.
-  if exports.all(export => export.oddity is none and export.extra < 3) { expect joined is not none }
 }
 
 type Days = Int where 0 <= it <= 4
