@@ -1,3 +1,4 @@
+// The helpers here set up a reader for the tests of exports, cells and responses too.
 import time { Date }
 import tzdata
 import ./trips { Distance, Outcome }
