@@ -14,7 +14,7 @@ None.
 7. The same incidents and options give the same report, whatever the order of the rows and files.
    Joined exports, each with the eight columns, give that report too, or are refused.
 8. Every district that the logs name is in each table of verdicts exactly once, whatever the dates.
-9. A trip's distance has no say in the table of verdicts, whatever the limit on distance.
+9. The limit on distance never changes the table of verdicts.
 10. The dates keep an incident whole, with its trip, or count it as outside them or as undated. In a
     comparison, a kept one is on just one side, whose verdicts are the report's for those dates.
 11. A district is never called faster or slower unless both sides have a verdict and its percentile
@@ -27,18 +27,18 @@ None.
 ### Reading a log
 - Names of columns and unit types ignore case. Names of incidents, districts and units don't.
 - Blank rows are ignored, and so are spaces of any kind around a cell's text. But a space beside a
-  quoted cell, outside its quotes, stops the run.
+  quoted cell, outside its quotes, stops the program.
 - Times are read to the microsecond, and the seventh to ninth decimals are dropped. A time with ten
   or more decimals is refused, as a bad cell.
 - Distances are rounded to the thousandth as they're read, so 50.0004 is within a limit of 50. One
   under 0 or over 20,000 is a bad cell.
-- The run stops for an engine's row with a blank incident or district, for an incident whose
+- The program stops for an engine's row with a blank incident or district, for an incident whose
   engines' rows name two districts, and, without `--zone`, for a mix of times with and without
   offsets.
 - The cells of other units' rows aren't checked, and a blank district there is ignored. Those rows
   are counted whatever their dates.
 - A later header that's skipped names no district, and isn't counted. A header that names any of the
-  eight columns twice stops the run.
+  eight columns twice stops the program.
 
 ### Trips
 - If the first engine has no en route time, or arrived before it left, the incident has no trip.
@@ -64,9 +64,9 @@ None.
 
 ### Bad cells, with `--keep-going`
 - A row is named for its first bad cell, in the order en route, arrived, canceled, distance. Each
-  copy of a repeated row is named and counted. If another mistake stops the run, the rows before it
-  are still named, and its own row is named for that mistake alone.
-- If a bad row can't be named, as when standard error is on a full disk, the run stops with 3.
+  copy of a repeated row is named and counted. If another mistake stops the program, the rows before
+  it are still named, and its own row is named for that mistake alone.
+- If a bad row can't be named, as when standard error is on a full disk, the program stops with 3.
 - A cancellation that can be read in a bad row still cancels its run. A bad cancellation may have,
   so none of that run's rows gives a trip.
 - A bad arrival with no en route time to go by may have been at any time.
@@ -78,8 +78,8 @@ None.
 - A bad time doesn't count as one written without seconds. Nor does any cancellation's time.
 
 ### Figures
-- By default, a verdict needs 50 incidents with a trip. The minimum is raised if fewer couldn't
-  bound the percentile: to 36 for the 90th at 95% confidence.
+- `--min-incidents` counts incidents with a trip. It's raised if fewer couldn't bound the
+  percentile: to 36 for the 90th at 95% confidence.
 - A percentile is one of the trips' own times, and never a blend of two.
 - A trip with no distance counts toward its district's verdict, but not toward any line.
 - A period needs a verdict's minimum, of trips with a distance, to be part of a line.
